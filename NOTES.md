@@ -1,0 +1,26 @@
+# Notes
+
+## Open questions
+- **What does a decoder print?** SPEC.md lists the fields but gives no format. We read one message
+  per line, as `ID even|odd LATITUDE LONGITUDE TIME`, with the two fields in decimal and the time in
+  Unix seconds. So "exactly 17 bits" means a value from 0 to 131071.
+- **Which encoding is it?** We take it to be airborne Compact Position Reporting (CPR), as in ADS-B.
+  The "latitude zone number" is then CPR's NL: the number of longitude zones at a latitude.
+- **When are two lines the same message?** Messages have no serial number, and a transmitter that
+  stands still repeats itself. We call a line a copy if another receiver heard the same id, flag and
+  fields in the ten seconds before it, and this receiver hasn't reported that message yet.
+- **How long do we wait for the earliest copy?** A live feed can't wait forever for a receiver that
+  may have heard nothing. We wait two seconds by default. A copy that comes after later messages
+  have been used is rejected as late, so the message counts at the earliest time that came in time.
+- **Is "within ten seconds" inclusive, and by which clock?** We say that it is, and use the receive
+  times that the decoders print.
+
+## Rules that must always hold
+1. A position only comes from an even and an odd message of one transmitter that were received
+   within ten seconds of each other and give the same latitude zone number.
+2. A field that needs more than 17 bits is rejected, and is never cut down to fit.
+3. A latitude is always from -90 to 90 degrees, and a longitude from -180 to 180.
+4. A position is where the transmitter really was, to the precision of its message.
+5. A message that several receivers heard counts once, at its earliest receive time.
+6. No message vanishes: it's half of a printed position, or the log says why it isn't.
+7. A receiver that goes quiet, prints nonsense or dies doesn't stop the feed from the others.
