@@ -1,0 +1,100 @@
+// Decodes airborne Compact Position Reporting (CPR).
+//
+// CPR cuts a circle into zones, and a field says only how far through its zone the transmitter is.
+// Odd messages use one zone fewer than even ones, so the gap between the two fields gives the zone.
+// The arithmetic is all in integers, so that rounding can't move a position into another zone.
+must not panic
+
+import ./message { Field, Parity }
+
+const steps_per_zone = 1 << 17
+
+// Even messages cut the circle through the poles into this many zones.
+const latitude_zones = 60
+
+pub type Degrees = Decimal(6)
+pub type Latitude = Degrees where -90 <= it <= 90
+pub type Longitude = Degrees where -180 <= it <= 180
+pub data Position { latitude: Latitude, longitude: Longitude }
+
+// The two fields of one message.
+pub data Fields { latitude: Field, longitude: Field }
+
+// Why a pair has no position.
+pub type Refusal = latitude_out_of_range | different_zones
+
+pub type ZoneCount = Int where 1 <= it <= latitude_zones
+
+// An exact angle: so many steps around a circle that has this many zones.
+pub data Angle { steps: Int, zones: ZoneCount }
+  where -zones * (steps_per_zone / 2) <= steps < zones * (steps_per_zone / 2)
+
+// Returns the angle to the nearest unit, where a degree has `per_degree` units.
+fn Angle.in_units(self, per_degree: Int) -> Int {
+  require 1 <= per_degree <= 100_000_000
+  claim -180 * per_degree <= result <= 180 * per_degree
+
+  circle = @zones * steps_per_zone
+  (@steps * 360 * per_degree + circle / 2).floor_div(circle)
+}
+
+fn Angle.degrees(self) -> Degrees { Degrees.units(@in_units(1_000_000)) }
+
+fn Angle.is_latitude(self) -> Bool { 4 * @steps.abs() <= @zones * steps_per_zone }
+
+// Returns the angle that one half of a pair gives, on a circle that has `even_zones` zones for even
+// messages.
+fn locate(even: Field, odd: Field, even_zones: ZoneCount, half: Parity) -> Angle {
+  gap = even * (even_zones - 1) - odd * even_zones
+  zone = (gap + steps_per_zone / 2).floor_div(steps_per_zone)
+  (zones, field) = match half {
+    :even => (even_zones, even)
+    :odd => (max(even_zones - 1, 1), odd)
+  }
+
+  steps = zone.floor_mod(zones) * steps_per_zone + field
+  circle = zones * steps_per_zone
+  Angle { steps: if 2 * steps < circle { steps } else { steps - circle }, zones }
+}
+
+// The highest latitude that has 59 longitude zones, then 58, and so on down to 2, in units of
+// 1e-8 degrees. Apart from 87 itself, no message can give a latitude within 8 units of one of them.
+const band_limits: [Int; 58] = [
+  10_47047130, 14_82817437, 18_18626357, 21_02939493, 23_54504487, 25_82924707, 27_93898710,
+  29_91135686, 31_77209708, 33_53993436, 35_22899598, 36_85025108, 38_41241892, 39_92256684,
+  41_38651832, 42_80914012, 44_19454951, 45_54626723, 46_86733252, 48_16039128, 49_42776439,
+  50_67150166, 51_89342469, 53_09516153, 54_27817472, 55_44378444, 56_59318756, 57_72747354,
+  58_84763776, 59_95459277, 61_04917774, 62_13216659, 63_20427479, 64_26616523, 65_31845310,
+  66_36171008, 67_39646774, 68_42322022, 69_44242631, 70_45451075, 71_45986473, 72_45884545,
+  73_45177442, 74_43893416, 75_42056257, 76_39684391, 77_36789461, 78_33374083, 79_29428225,
+  80_24923213, 81_19801349, 82_13956981, 83_07199445, 83_99173563, 84_89166191, 85_75541621,
+  86_53536998, 87_00000000,
+]
+
+// Returns a latitude's zone number (CPR's NL), which is how many longitude zones it has.
+pub fn zone_number(latitude: Angle) -> ZoneCount {
+  from_equator = latitude.in_units(100_000_000).abs()
+  1 + band_limits.count(limit => from_equator <= limit)
+}
+
+// Returns the latitude that one half of a pair gives. It may be beyond a pole.
+pub fn latitude_of(even: Fields, odd: Fields, half: Parity) -> Angle {
+  locate(even.latitude, odd.latitude, latitude_zones, half)
+}
+
+// Returns where the transmitter was when it sent the `newer` half.
+pub fn decode(even: Fields, odd: Fields, newer: Parity) -> Position {
+  even_latitude = latitude_of(even, odd, :even)
+  odd_latitude = latitude_of(even, odd, :odd)
+  if not (even_latitude.is_latitude() and odd_latitude.is_latitude()) {
+    fail Refusal.latitude_out_of_range
+  }
+
+  zones = zone_number(even_latitude)
+  if zones != zone_number(odd_latitude) { fail Refusal.different_zones }
+
+  Position {
+    latitude: latitude_of(even, odd, newer).degrees(),
+    longitude: locate(even.longitude, odd.longitude, zones, newer).degrees(),
+  }
+}

@@ -1,0 +1,104 @@
+import math { pi }
+
+// The standard's formula for NL, in floating point.
+fn reference_zone_number(latitude: F64) -> Int {
+  if latitude == 0.0 { return 59 }
+  if latitude.abs() == 87.0 { return 2 }
+  if latitude.abs() > 87.0 { return 1 }
+  angle = (1.0 - (1.0 - (pi / 30.0).cos()) / latitude.to_radians().cos().powi(2)).acos()
+  whole(2.0 * pi / angle)
+}
+
+fn whole(x: F64) -> Int { x.floor().to_int() else panic("it's a small number") }
+
+// The standard's encoder. It also returns the zone number that it used.
+fn encode(latitude: F64, longitude: F64, parity: Parity) -> (Fields, Int) {
+  fewer = if parity is :odd { 1 } else { 0 }
+  height = 360.0 / F64(60 - fewer)
+  north = whole(latitude / height * 131_072.0 + 0.5)
+  zones = reference_zone_number(F64(north) * height / 131_072.0)
+  width = 360.0 / F64(max(zones - fewer, 1))
+  east = whole(longitude / width * 131_072.0 + 0.5)
+  (Fields { latitude: north.floor_mod(131_072), longitude: east.floor_mod(131_072) }, zones)
+}
+
+fn decode_at(even_place: (F64, F64), odd_place: (F64, F64), newer: Parity) -> Position {
+  even = encode(even_place.0, even_place.1, :even).0
+  odd = encode(odd_place.0, odd_place.1, :odd).0
+  decode(even, odd, newer)
+}
+
+test "the worked example in The 1090 Megahertz Riddle" {
+  even = Fields { latitude: 93000, longitude: 51372 }
+  odd = Fields { latitude: 74158, longitude: 50194 }
+  expect decode(even, odd, :even) == Position { latitude: 52.257202, longitude: 3.919373 }
+  expect decode(even, odd, :odd) == Position { latitude: 52.265780, longitude: 3.938913 }
+}
+
+test "the poles, the equator and the date line" {
+  for (place, expected) in [
+    ((90.0, 0.0), Position { latitude: 90, longitude: 0 }),
+    ((-90.0, -90.0), Position { latitude: -90, longitude: -90 }),
+    ((0.0, 0.0), Position { latitude: 0, longitude: 0 }),
+    ((0.0, 180.0), Position { latitude: 0, longitude: -180 }),
+  ] {
+    expect decode_at(place, place, each(Parity.all)) == expected
+  }
+}
+
+test "a pair from either side of a zone's edge is refused" {
+  side = each(1.0, -1.0)
+  expect decode_at(
+    (10.470 * side, 5.0),
+    (10.471 * side, 5.0),
+    each(Parity.all),
+  ) fails :different_zones
+}
+
+test "a pair from beyond a pole is refused, even if only one half is" {
+  side = each(1.0, -1.0)
+  (first, second) = each((120.0, 120.0), (90.001, 89.999), (89.999, 90.001))
+  expect decode_at(
+    (first * side, 0.0),
+    (second * side, 0.0),
+    each(Parity.all),
+  ) fails :latitude_out_of_range
+}
+
+test "the table agrees with the formula on both sides of every limit" {
+  for limit in band_limits {
+    for zones in [59, 60] {
+      nearest = limit * zones * steps_per_zone / 360_00000000
+      for steps in nearest - 1..=nearest + 2 {
+        expected = reference_zone_number(F64(steps) * 360.0 / F64(zones * steps_per_zone))
+        expect zone_number(Angle { steps, zones }) == expected
+        expect zone_number(Angle { steps: -steps, zones }) == expected
+      }
+    }
+  }
+}
+
+test "a moving transmitter is found where it sent the newer half, all over the globe" {
+  for row in -899..=899 {
+    for column in -5..=5 {
+      even_place = (F64(row) / 10.0, F64(column) * 35.9 + F64(row) / 1000.0 * 0.5)
+      odd_place = (even_place.0 + 0.02, even_place.1 - 0.02)
+      (even, zones) = encode(even_place.0, even_place.1, :even)
+      (odd, odd_zones) = encode(odd_place.0, odd_place.1, :odd)
+      for (newer, (latitude, longitude)) in [(Parity.even, even_place), (Parity.odd, odd_place)] {
+        if zones != odd_zones {
+          expect decode(even, odd, newer) fails :different_zones
+          continue
+        }
+
+        // Each coordinate is right to half a step, plus the rounding to six places.
+        found = decode(even, odd, newer)
+        expect (F64(found.latitude.units) / 1e6 - latitude).abs() <= half_step(59) + 5e-7
+        expect (F64(found.longitude.units) / 1e6 - longitude).abs()
+          <= half_step(max(zones - 1, 1)) + 5e-7
+      }
+    }
+  }
+}
+
+fn half_step(zones: Int) -> F64 { 180.0 / F64(zones * 131_072) }
