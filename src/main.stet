@@ -1,13 +1,23 @@
-// Reads one decoder's messages from standard input, and logs the lines that it can't use.
+// Reads one decoder's messages from standard input, and prints their positions.
 import io
+import ./fuser { Fuser }
 import ./message { Flaw, Origin }
+import ./outcome { Outcome }
 import ./report
 
 fn main() {
-  var line_number: Size = 0
+  var fusing = Fuser.new(), outcomes = List<Outcome>(), line_number: Size = 0
   io.each_stdin_line(line => {
     line_number += 1
     origin = Origin { receiver: 1, line: line_number }
-    _ = message.parse(line, origin) catch Flaw(flaw) { report.log_bad_line(line, origin, flaw) }
+    heard = message.parse(line, origin) catch Flaw(flaw) {
+      report.log_bad_line(line, origin, flaw)
+      return
+    }
+
+    fusing.add(heard, edit outcomes)
   })
+
+  fusing.finish(edit outcomes)
+  report.publish(outcomes)
 }

@@ -1,0 +1,55 @@
+import ./message { Origin }
+
+// The fields of a pair that decodes to 52.26 N, 3.92 E.
+const even = "even 93000 51372"
+const odd = "odd 74158 50194"
+
+// Fuses lines that each come with their receiver's number. The result names messages by their
+// places in the list, from 1.
+fn fuse(lines: [(Size, Text)]) -> Text {
+  var fuser = Fuser.new(), outcomes = List<Outcome>()
+  for index, (receiver, line) in lines {
+    fuser.add(message.parse(line, Origin { receiver, line: index + 1 }), edit outcomes)
+  }
+
+  fuser.finish(edit outcomes)
+  outcomes.map(outcome => summary(outcome)).join(", ")
+}
+
+fn summary(result: Outcome) -> Text {
+  match result {
+    :decoded(fix) => "{fix.older.origin.line}+{fix.newer.origin.line}"
+    :refused(older, newer, why) => "{older.origin.line}+{newer.origin.line} {why.name}"
+    :unused(heard, why) => "{heard.origin.line} {why.name}"
+  }
+}
+
+test "halves pair up to exactly ten seconds apart, in either order" {
+  (first, second) = each((even, odd), (odd, even))
+  expect fuse([(1, "a {first} 5"), (2, "a {second} 5")]) == "1+2"
+  expect fuse([(1, "a {first} 5"), (2, "a {second} 15")]) == "1+2"
+  expect fuse([(1, "a {first} 5"), (2, "a {second} 15.000000001")]) == "1 no_partner, 2 no_partner"
+}
+
+test "different transmitters never pair" {
+  expect fuse([(1, "a {even} 1"), (1, "b {odd} 2")]) == "1 no_partner, 2 no_partner"
+}
+
+test "each message pairs with the latest one of the other flag" {
+  expect fuse([(1, "a {even} 1"), (1, "a {even} 2"), (1, "a {odd} 3"), (1, "a {even} 4")])
+    == "1 superseded, 2+3, 3+4"
+}
+
+test "a newer half outlives the one that it replaced" {
+  expect fuse([(1, "a {even} 1"), (1, "a {even} 9"), (1, "a {odd} 18")]) == "1 superseded, 2+3"
+}
+
+test "a track picks up again after it crosses into another zone" {
+  // The first is at 10.470 N, and the others are at 10.471 N.
+  expect fuse([(1, "a even 97649 0 1"), (1, "a odd 93858 0 2"), (1, "a even 97670 0 3")])
+    == "1+2 different_zones, 2+3"
+}
+
+test "a message from before one that's been used is late" {
+  expect fuse([(1, "a {even} 2"), (2, "a {odd} 1"), (2, "a {odd} 3")]) == "2 late, 1+3"
+}
