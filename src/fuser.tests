@@ -20,6 +20,7 @@ fn summary(result: Outcome) -> Text {
   match result {
     :decoded(fix) => "{fix.older.origin.line}+{fix.newer.origin.line}"
     :refused(older, newer, why) => "{older.origin.line}+{newer.origin.line} {why.name}"
+    :duplicate(heard, earliest) => "{heard.origin.line} heard at {earliest.to_int(:down)}"
     :unused(heard, why) => "{heard.origin.line} {why.name}"
   }
 }
@@ -52,4 +53,34 @@ test "a track picks up again after it crosses into another zone" {
 
 test "a message from before one that's been used is late" {
   expect fuse([(1, "a {even} 2"), (2, "a {odd} 1"), (2, "a {odd} 3")]) == "2 late, 1+3"
+}
+
+test "a message that three receivers heard counts once" {
+  expect fuse([(1, "a {even} 1"), (2, "a {odd} 2"), (3, "a {odd} 2"), (1, "a {odd} 3")])
+    == "1+2, 3 heard at 2, 4 heard at 2"
+}
+
+test "a later copy doesn't stretch the ten seconds" {
+  expect fuse([(1, "a {even} 1"), (2, "a {even} 2"), (1, "a {odd} 11.5")])
+    == "2 heard at 1, 1 no_partner, 3 no_partner"
+}
+
+test "a copy is known for exactly ten seconds" {
+  expect fuse([(1, "a {even} 1"), (2, "a {even} 11")]) == "2 heard at 1, 1 no_partner"
+  expect fuse([(1, "a {even} 1"), (2, "a {even} 11.000000001")]) == "1 no_partner, 2 no_partner"
+}
+
+test "messages that differ in any part aren't copies" {
+  other = each("b even 1 1", "a odd 1 1", "a even 2 1", "a even 1 2")
+  expect not fuse([(1, "a even 1 1 5"), (2, "{other} 5")]).contains("heard at")
+}
+
+test "each repeat from a transmitter that stands still counts once" {
+  expect fuse([
+    (1, "a {even} 1"),
+    (1, "a {odd} 2"),
+    (2, "a {odd} 2.1"),
+    (2, "a {odd} 3"),
+    (1, "a {odd} 3.1"),
+  ]) == "1+2, 3 heard at 2, 1+4, 5 heard at 3"
 }

@@ -1,7 +1,7 @@
 // What becomes of a message. Each one is named by at least one outcome.
 import ./cpr
 import ./fix { Fix }
-import ./message { Message }
+import ./message { Message, Time }
 
 // Why a message wasn't part of any pair.
 pub type Reason =
@@ -12,4 +12,5 @@ pub type Reason =
 pub type Outcome =
   | decoded(Fix)
   | refused(older: Message, newer: Message, cpr.Refusal)
+  | duplicate(Message, earliest: Time)
   | unused(Message, Reason)

@@ -34,6 +34,13 @@ pub fn publish(outcomes: [Outcome]) {
         ("received", "{time_text(newer.time)}"),
         ("partner", "{label(older.origin)}"),
       ])
+      :duplicate(heard, earliest) => logging.info("message dropped", [
+        ("reason", "duplicate"),
+        ("from", "{label(heard.origin)}"),
+        ("id", "{heard.content.transmitter}"),
+        ("received", "{time_text(heard.time)}"),
+        ("earliest", "{time_text(earliest)}"),
+      ])
       :unused(heard, why) => logging.warn("message rejected", [
         ("reason", "{why.name}"),
         ("from", "{label(heard.origin)}"),
