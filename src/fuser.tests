@@ -84,3 +84,95 @@ test "each repeat from a transmitter that stands still counts once" {
     (1, "a {odd} 3.1"),
   ]) == "1+2, 3 heard at 2, 1+4, 5 heard at 3"
 }
+
+// There are few of each thing, so that generated messages often meet. The second and third places
+// are on either side of a zone's edge.
+table Place | even: Str          | odd: Str {
+  holland   | "even 93000 51372" | "odd 74158 50194"
+  south     | "even 97649 0"     | "odd 93837 0"
+  north     | "even 97670 0"     | "odd 93858 0"
+}
+
+type Id = a | b
+type Receiver = Int where 1 <= it <= 3
+type Step = Int where -1 <= it <= 6
+data Report { id: Id, is_even: Bool, place: Place, receiver: Receiver, after: Step }
+
+// A transmission, as the model remembers it. It never forgets one.
+data Sent { number: Int, report: Report, time: Int, heard_by: List<Int>, was_paired: Bool = false }
+
+// A slow model of the rules, which returns a line for each outcome, in no particular order. It says
+// which messages pair, and leaves their decoding to cpr.tests.
+fn model(reports: [Report]) -> List<Text> {
+  var sent = List<Sent>(), said = List<Text>(), time = 1000, latest = 0
+  for index, report in reports {
+    number = index + 1
+    time += report.after
+    if time < latest {
+      said.push("{number} late")
+      continue
+    }
+
+    latest = time
+    indexes = List.filled_by(sent.size, at => at)
+    is_near = sent.map(past => past.report.id == report.id and time - past.time <= 10)
+    original = indexes.first_where(at => {
+      is_near[at]
+        and sent[at].report.is_even == report.is_even
+        and sent[at].report.place == report.place
+        and not sent[at].heard_by.has(report.receiver)
+    })
+
+    if original is some(at) {
+      sent[at].heard_by.push(report.receiver)
+      said.push("{number} heard at {sent[at].time}")
+      continue
+    }
+
+    partner =
+      indexes.last_where(at => { is_near[at] and sent[at].report.is_even != report.is_even })
+    if partner is some(at) {
+      sent[at].was_paired = true
+      said.push("{sent[at].number}+{number}")
+    }
+
+    was_paired = partner is not none
+    sent.push(Sent { number, report, time, heard_by: [report.receiver], was_paired })
+  }
+
+  for at, lone in sent {
+    if lone.was_paired { continue }
+    has_successor = sent[at + 1..].any(next => {
+      next.report.id == lone.report.id and next.time - lone.time <= 10
+    })
+
+    said.push("{lone.number} {if has_successor { "superseded" } else { "no_partner" }}")
+  }
+
+  said
+}
+
+test "every message meets the fate that a slow model gives it" (reports: List<Report>) {
+  var lines = List<(Size, Text)>(), time = 1000
+  for report in reports {
+    time += report.after
+    fields = if report.is_even { report.place.even } else { report.place.odd }
+    lines.push((report.receiver, "{report.id.name} {fields} {time}"))
+  }
+
+  fates = fuse(lines).replace(" different_zones", "").replace(" latitude_out_of_range", "")
+  expect fates.split(',').map(fate => copy fate.trim()).sorted().join(", ")
+    == model(reports).sorted().join(", ")
+}
+
+test "a lone message is given up on after ten seconds, without waiting for the end" {
+  var fuser = Fuser.new(), outcomes = List<Outcome>()
+  for second in 0..100 {
+    fuser.add(
+      message.parse("id{second} {even} {second}", Origin { receiver: 1, line: 1 }),
+      edit outcomes,
+    )
+  }
+
+  expect outcomes.size == 89
+}
