@@ -1,0 +1,95 @@
+// Merges the receivers' streams in order of receive time, so that the earliest copy of a message
+// comes out first, whichever decoder printed it first.
+//
+// A message is held until every receiver has printed a later one. A receiver may have heard
+// nothing, so the merge stops waiting for it after a while.
+import ./message { Message, Time }
+
+// Once this many messages are held, the receivers that are ahead aren't read until the rest catch
+// up. That bounds the memory, and rejects nothing.
+const max_held = 50_000
+
+data Source {
+  // The time of its last message, and not its highest, so that one wrong time has no lasting
+  // effect.
+  reached: Time = 0,
+  // False once a round of reading has found no message from it.
+  may_have_more: Bool = false,
+}
+
+// When to stop waiting for messages from before `time`.
+data Deadline { time: Time, due: MonotonicTime }
+
+pub type Merge {
+  wait: Duration,
+  // The receivers whose streams haven't ended.
+  sources: Map<Size, Source>,
+  held: Heap<Message>,
+  // These rise in both fields, and the last covers every held message.
+  deadlines: Deque<Deadline>,
+}
+
+// The receivers are numbered from 1.
+pub fn Merge.new(receivers: Size, wait: Duration) -> Merge {
+  var sources = Map<Size, Source>()
+  for receiver in 1..=receivers { sources[receiver] = Source {} }
+  Merge { wait, sources, held: Heap(), deadlines: Deque() }
+}
+
+// Ties go by origin, so that the order doesn't depend on which decoder ran first.
+fn comes_before(a: Message, b: Message) -> Bool {
+  (a.time, a.origin.receiver, a.origin.line) < (b.time, b.origin.receiver, b.origin.line)
+}
+
+// Call this for each receiver before each round of reading. It returns false if that receiver
+// should be left unread in this round.
+pub fn Merge.start_round(edit self, receiver: Size) -> Bool {
+  edit source = @sources.get(receiver) else return false
+  is_ahead = @held.size >= max_held and @held.peek() is some(first) and source.reached > first.time
+  source.may_have_more = is_ahead
+  not is_ahead
+}
+
+pub fn Merge.add(edit self, take heard: Message, now: MonotonicTime) {
+  edit source = @sources.get(heard.origin.receiver) else panic("a stream that has ended is silent")
+  source = Source { reached: heard.time, may_have_more: true }
+
+  is_covered = @deadlines.last() is some(last) and last.time >= heard.time
+  if not is_covered {
+    @deadlines.push_back(Deadline { time: heard.time, due: now + @wait })
+  }
+
+  @held.push(heard, comes_before)
+}
+
+// Stops waiting for a receiver whose stream has ended.
+pub fn Merge.close(edit self, receiver: Size) { _ = @sources.swap_remove(receiver) }
+
+// Returns when the earliest held message will have waited long enough, or none if none is held.
+pub fn Merge.due(self) -> MonotonicTime? { @deadlines.first()?.due }
+
+// Returns the earliest held message, if it needn't wait any longer.
+pub fn Merge.next(edit self, now: MonotonicTime) -> Message? {
+  time = try @held.peek()?.time
+  is_overdue = now >= (@due() else panic("every held message has a deadline"))
+
+  // A receiver whose output is only waiting to be read isn't quiet, however long that takes.
+  can_go = @sources.all((_, source) => {
+    source.reached > time or (is_overdue and not source.may_have_more)
+  })
+
+  if not can_go { return none }
+
+  earliest = @held.pop(comes_before)
+  @drop_unneeded_deadlines()
+  earliest
+}
+
+fn Merge.drop_unneeded_deadlines(edit self) {
+  first_held = @held.peek()?.time else {
+    @deadlines.clear()
+    return
+  }
+
+  while @deadlines.first() is some(first) and first.time < first_held { _ = @deadlines.pop_front() }
+}

@@ -1,0 +1,100 @@
+import ./message { Content, Origin, Seconds }
+
+fn heard(receiver: Size, second: Size, line: Size = 1) -> Message {
+  Message {
+    content: Content { transmitter: "a", parity: :even, latitude: 0, longitude: 0 },
+    time: Seconds.units(second * 1_000_000_000),
+    origin: Origin { receiver, line },
+  }
+}
+
+// Runs a round in which these messages arrive, and returns the ones that then come out.
+fn Merge.round(edit self, now: MonotonicTime, arriving: [Message] = []) -> List<Message> {
+  for receiver in @sources.keys() { _ = @start_round(receiver) }
+  for arrival in arriving { @add(arrival, now) }
+  var released = List<Message>()
+  while @next(now) is some(first) { released.push(first) }
+  released
+}
+
+test "a message comes out as soon as every receiver is past it" {
+  var merge = Merge.new(2, 2s), start = Clock.monotonic()
+  expect merge.round(start, [heard(1, 6), heard(1, 8)]) == []
+  expect merge.round(start, [heard(2, 5), heard(2, 7)]) == [heard(2, 5), heard(1, 6)]
+  merge.close(2)
+  expect merge.round(start) == [heard(2, 7)]
+}
+
+test "a quiet receiver delays each message by the wait, and no more" {
+  var merge = Merge.new(2, 2s), start = Clock.monotonic()
+  expect merge.round(start, [heard(1, 5)]) == []
+  expect merge.round(start + 1s, [heard(1, 6)]) == []
+  expect merge.round(start + 2s - 1us) == [] and merge.due() == start + 2s
+  expect merge.round(start + 2s) == [heard(1, 5)] and merge.due() == start + 3s
+  expect merge.round(start + 3s) == [heard(1, 6)] and merge.due() is none
+}
+
+test "a receiver whose clock is far behind doesn't hold up the others" {
+  var merge = Merge.new(2, 2s), start = Clock.monotonic()
+  expect merge.round(start, [heard(1, 5000), heard(2, 1)]) == []
+  expect merge.round(start + 1s, [heard(2, 2)]) == [heard(2, 1)]
+  expect merge.round(start + 2s) == [heard(2, 2), heard(1, 5000)]
+}
+
+test "a receiver that's still catching up is waited for" {
+  var merge = Merge.new(2, 2s), start = Clock.monotonic()
+  expect merge.round(start, [heard(1, 50)]) == []
+  expect merge.round(start + 1m, [heard(2, 1), heard(2, 2)]) == [heard(2, 1)]
+}
+
+test "one time that's far ahead of its neighbors stays behind them" {
+  var merge = Merge.new(1, 2s), start = Clock.monotonic()
+  expect merge.round(start, [heard(1, 5), heard(1, 9000)]) == [heard(1, 5)]
+  expect merge.round(start, [heard(1, 6), heard(1, 7)]) == [heard(1, 6)]
+}
+
+test "receivers that are far ahead are left unread, and aren't taken to be quiet" {
+  var merge = Merge.new(3, 2s), start = Clock.monotonic()
+  backlog = List.filled_by(max_held, index => heard(1, index + 1))
+  expect merge.round(start, backlog + [heard(2, 10)]) == []
+  expect not merge.start_round(1) and not merge.start_round(2) and merge.start_round(3)
+  expect merge.round(start + 2s).size == 9
+}
+
+type Receiver = Int where 1 <= it <= 3
+type Small = Int where 0 <= it <= 3
+data Arrival { receiver: Receiver, seconds_later: Small, pause: Small }
+
+test "streams that are each in order come out in order, however they interleave" (
+  arrivals: List<Arrival>,
+) {
+  var merge = Merge.new(3, forever), now = Clock.monotonic(), clocks = [0, 0, 0]
+  var given = List<Message>(), released = List<Message>()
+  for line, arrival in arrivals {
+    clocks[arrival.receiver - 1] += arrival.seconds_later
+    now += arrival.pause * 1s
+    next = heard(arrival.receiver, clocks[arrival.receiver - 1], line)
+    given.push(next)
+    released.append(merge.round(now, [next]))
+  }
+
+  for receiver in 1..=3 { merge.close(receiver) }
+  released.append(merge.round(now))
+  expect released == given.sorted_by(one => (one.time, one.origin.receiver, one.origin.line))
+}
+
+test "whatever the receive times, each message comes out once, by the end of its wait" (
+  arrivals: List<(Receiver, u8, Small)>,
+) {
+  var merge = Merge.new(3, 2s), now = Clock.monotonic()
+  var arrived = List<MonotonicTime>(), released = Set<Size>()
+  for line, (receiver, second, pause) in arrivals {
+    arrived.push(now)
+    for one in merge.round(now, [heard(receiver, second, line)]) + merge.round(now + pause * 1s) {
+      expect released.add(one.origin.line)
+    }
+
+    now += pause * 1s
+    for earlier, at in arrived { expect released.has(earlier) or now - at < 2s }
+  }
+}
