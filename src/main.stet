@@ -1,23 +1,29 @@
-// Reads one decoder's messages from standard input, and prints their positions.
+// fuser [--wait DURATION] DECODER...
+//
+// Runs each receiver's decoder, and prints one feed of positions.
+import cli
 import io
-import ./fuser { Fuser }
-import ./message { Flaw, Origin }
-import ./outcome { Outcome }
-import ./report
+import ./receivers
 
-fn main() {
-  var fusing = Fuser.new(), outcomes = List<Outcome>(), line_number: Size = 0
-  io.each_stdin_line(line => {
-    line_number += 1
-    origin = Origin { receiver: 1, line: line_number }
-    heard = message.parse(line, origin) catch Flaw(flaw) {
-      report.log_bad_line(line, origin, flaw)
-      return
-    }
+// Merges compact position messages from several receivers, and prints where each transmitter is.
+data Options {
+  decoders: Commands,  // a shell command that prints lines of: ID even|odd LATITUDE LONGITUDE TIME
+  wait: Wait = 2s,     // how long to hold a message, in case a slower receiver heard an earlier one
+}
 
-    fusing.add(heard, edit outcomes)
-  })
+Options is cli.Cli {
+  decoders as "DECODER"
+  wait as "--wait DURATION"
+}
 
-  fusing.finish(edit outcomes)
-  report.publish(outcomes)
+type Commands = List<Text> where it.size > 0
+type Wait = Duration where it >= 0s, "can't be negative"
+
+fn main() -> u8 {
+  options = cli.read<Options>("fuser") catch e { return cli.report(e) }
+  all_succeeded = receivers.run(options.decoders, options.wait) catch e {
+    return io.report(3, "fuser: the output is incomplete: {e}")
+  }
+
+  if all_succeeded { 0 } else { 1 }
 }

@@ -1,24 +1,106 @@
-// These tests run the real main on a simulated machine.
-import server/scenarios { CommandResult, run_command }
+// These tests run the real main on a simulated machine, with scripted decoders.
+import exec { Script, ScriptStep }
+import server/scenarios { CommandResult, run_command, start_command }
 
-test "positions are printed, and everything else is logged with its reason" with scenarios {
-  input = """
-    a odd 74158 50194 1
-    a even 93000 51372 1.5
+with scenarios
+
+// The fields of a pair, and the position that it gives when the even half is the newer.
+const even = "even 93000 51372"
+const odd = "odd 74158 50194"
+const place = "52.257202 3.919373"
+
+fn decoder(command: Str, steps: List<ScriptStep>, code: Int = 0) {
+  Exec.register("/bin/sh", Script { steps, code }, [command])
+}
+
+fn on_machine(scene: fn()) { scenarios.run(main, autostart: false, scene) }
+
+test "positions are printed, and everything else is logged with its reason" {
+  lines = """
+    a {odd} 1
+    a {even} 1.5\r
+
     a odd 131072 2 3
     b even 97649 0 4
     b odd 93858 0 5
     c odd 0 0 6
     """
-  scenarios.run(main, autostart: false, () => {
-    expect run_command("", input: input) == CommandResult {
-      stdout: "1.5 a 52.257202 3.919373\n",
+  on_machine(() => {
+    decoder("north", [:stdout(lines)])
+    expect run_command("north") == CommandResult {
+      stdout: "1.5 a {place}\n",
       stderr: """
-        warn: line rejected reason="latitude_over_17_bits" from="1:3" text="a odd 131072 2 3"
-        warn: pair rejected reason="different_zones" from="1:5" id="b" received="5" partner="1:4"
-        warn: message rejected reason="no_partner" from="1:6" id="c" received="6"
+        warn: line rejected reason="latitude_over_17_bits" from="1:4" text="a odd 131072 2 3"
+        info: decoder finished receiver=1
+        warn: pair rejected reason="different_zones" from="1:6" id="b" received="5" partner="1:5"
+        warn: message rejected reason="no_partner" from="1:7" id="c" received="6"
 
         """,
     }
+  })
+}
+
+test "the earliest copy counts, whichever decoder prints first" {
+  (first, second) = each((0s, 1s), (1s, 0s), (0s, 0s))
+  on_machine(() => {
+    decoder("north", [:sleep(first), :stdout("a {odd} 1\na {even} 2.5\n"), :sleep(1m)])
+    decoder("south", [:sleep(second), :stdout("a {even} 2.25\n"), :sleep(1m)])
+    result = run_command("north south")
+    expect result.stdout == "2.25 a {place}\n"
+    expect result.stderr.contains(
+      `info: message dropped reason="duplicate" from="1:2" id="a" received="2.5" earliest="2.25"`
+    )
+  })
+}
+
+test "lines may arrive in pieces, from several decoders at once" {
+  on_machine(() => {
+    decoder("north", [:stdout("a odd 741"), :sleep(200ms), :stdout("58 50194 1\n")])
+    decoder("south", [:stdout("a ev"), :sleep(100ms), :stdout("en 93000 51372 2\n")])
+    expect run_command("north south").stdout == "2 a {place}\n"
+  })
+}
+
+test "a quiet receiver only delays the feed by the wait" {
+  on_machine(() => {
+    decoder("north", [:stdout("a {odd} 1\na {even} 2\n"), :sleep(1h)])
+    decoder("south", [:sleep(1h)])
+    process = start_command("north south")
+    expect process.wait_for_exit(1.9s) is none and process.stdout() == ""
+    expect process.wait_for_exit(200ms) is none and process.stdout() == "2 a {place}\n"
+  })
+}
+
+test "a copy that misses the wait is late, and a longer wait lets it in" {
+  on_machine(() => {
+    decoder("north", [:stdout("a {odd} 1\na {even} 3\n")])
+    decoder("south", [:sleep(5s), :stdout("a {even} 2\n")])
+    hurried = run_command("north south")
+    expect hurried.stdout == "3 a {place}\n" and hurried.stderr.contains(`reason="late" from="2:1"`)
+    expect run_command("--wait 6s north south").stdout == "2 a {place}\n"
+  })
+}
+
+test "the others carry on when a decoder fails" {
+  on_machine(() => {
+    decoder("north", [:stdout("a {odd} 1\n")], code: 7)
+    decoder("south", [:sleep(1m), :stdout("a {even} 2\n")])
+    expect run_command("north south") == CommandResult {
+      exit_code: 1,
+      stdout: "2 a {place}\n",
+      stderr: """
+        error: decoder failed receiver=1 reason="exit code 7"
+        info: decoder finished receiver=2
+
+        """,
+    }
+  })
+}
+
+test "a wrong command line exits with 2" {
+  on_machine(() => {
+    expect run_command("").exit_code == 2
+    expect run_command("--wait=-1s north").exit_code == 2
+    expect run_command("--help").stdout.contains("DECODER")
   })
 }

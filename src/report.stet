@@ -1,8 +1,9 @@
 // What the user sees: tracks on standard output, and reasons in the log.
+import exec
 import io
 import logging
 import ./fix { Fix }
-import ./message { Flaw, Origin, Time }
+import ./message { Flaw, Message, Origin, Time }
 import ./outcome { Outcome }
 
 fn label(origin: Origin) -> Text { "{origin.receiver}:{origin.line}" }
@@ -22,31 +23,45 @@ pub fn log_bad_line(line: [u8], origin: Origin, flaw: Flaw) {
   ])
 }
 
+pub fn log_exit(receiver: Size, status: exec.ExitStatus) {
+  how: Text = match status {
+    :exited(0) => return logging.info("decoder finished", [("receiver", "{receiver}")])
+    :exited(code) => "exit code {code}"
+    :killed(signal) => "killed by signal {signal}"
+    :not_runnable => "the shell can't be run"
+    :failed(cause) => "{cause}"
+    :needs_terminal => "it needed the terminal"
+    :timed_out | :too_large | :canceled => "it was stopped"
+  }
+
+  logging.error("decoder failed", [("receiver", "{receiver}"), ("reason", "{how}")])
+}
+
+fn rejection(reason: Str, heard: Message) -> List<(LogLine, LogLine)> {
+  [
+    ("reason", "{reason}"),
+    ("from", "{label(heard.origin)}"),
+    ("id", "{heard.content.transmitter}"),
+    ("received", "{time_text(heard.time)}"),
+  ]
+}
+
 pub fn publish(outcomes: [Outcome]) {
   var tracks = ""
   for result in outcomes {
     match result {
       :decoded(found) => tracks.add(track_line(found))
-      :refused(older, newer, why) => logging.warn("pair rejected", [
-        ("reason", "{why.name}"),
-        ("from", "{label(newer.origin)}"),
-        ("id", "{newer.content.transmitter}"),
-        ("received", "{time_text(newer.time)}"),
-        ("partner", "{label(older.origin)}"),
-      ])
-      :duplicate(heard, earliest) => logging.info("message dropped", [
-        ("reason", "duplicate"),
-        ("from", "{label(heard.origin)}"),
-        ("id", "{heard.content.transmitter}"),
-        ("received", "{time_text(heard.time)}"),
-        ("earliest", "{time_text(earliest)}"),
-      ])
-      :unused(heard, why) => logging.warn("message rejected", [
-        ("reason", "{why.name}"),
-        ("from", "{label(heard.origin)}"),
-        ("id", "{heard.content.transmitter}"),
-        ("received", "{time_text(heard.time)}"),
-      ])
+      :refused(older, newer, why) => {
+        var fields = rejection(why.name, newer)
+        fields.push(("partner", "{label(older.origin)}"))
+        logging.warn("pair rejected", fields)
+      }
+      :duplicate(heard, earliest) => {
+        var fields = rejection("duplicate", heard)
+        fields.push(("earliest", "{time_text(earliest)}"))
+        logging.info("message dropped", fields)
+      }
+      :unused(heard, why) => logging.warn("message rejected", rejection(why.name, heard))
     }
   }
 
