@@ -97,6 +97,33 @@ test "the others carry on when a decoder fails" {
   })
 }
 
+test "a line that a dying decoder didn't finish isn't used" {
+  on_machine(() => {
+    decoder("north", [:stdout("a {odd} 1\na {even} 2")], code: 1)
+    result = run_command("north")
+    expect result.stdout == "" and result.stderr.contains(`reason="cut_off" from="1:2"`)
+  })
+}
+
+test "a time in the future is rejected, and doesn't make what follows late" {
+  on_machine(() => {
+    now = Clock.now().seconds()
+    decoder("north", [:stdout("b {odd} {now + each(4, 1_000_000_000)}\n")])
+    decoder("south", [:sleep(3s), :stdout("a {odd} {now + 2}\na {even} {now + 3}\n")])
+    result = run_command("north south")
+    expect result.stdout == "{now + 3} a {place}\n"
+    expect result.stderr.contains(`reason="future_time" from="1:1"`)
+  })
+}
+
+test "a clock that's ahead by less than the wait is accepted" {
+  on_machine(() => {
+    now = Clock.now().seconds()
+    decoder("north", [:stdout("a {odd} {now}\na {even} {now + 2}\n")])
+    expect run_command("north").stdout == "{now + 2} a {place}\n"
+  })
+}
+
 test "a wrong command line exits with 2" {
   on_machine(() => {
     expect run_command("").exit_code == 2

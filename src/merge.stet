@@ -41,6 +41,12 @@ fn comes_before(a: Message, b: Message) -> Bool {
   (a.time, a.origin.receiver, a.origin.line) < (b.time, b.origin.receiver, b.origin.line)
 }
 
+// Returns true if a receive time would still be in the future when its wait ended. Such a message
+// has to be kept out, or it would make the messages that follow it late.
+pub fn Merge.is_too_far_ahead(self, time: Time, wall_clock: Moment) -> Bool {
+  time.units / 1000 > (wall_clock + @wait).micros()
+}
+
 // Call this for each receiver before each round of reading. It returns false if that receiver
 // should be left unread in this round.
 pub fn Merge.start_round(edit self, receiver: Size) -> Bool {

@@ -21,6 +21,7 @@ pub data Message { content: Content, time: Time, origin: Origin }
 
 // Why a line isn't a message.
 pub type Flaw =
+  | cut_off
   | not_utf8
   | not_five_words
   | bad_id

@@ -70,37 +70,54 @@ fn Feed.read_round(edit self) {
   tasks.limit_waits(time_left, () => @decoders.wait())
   while @decoders.next() is some(event) {
     match take event {
-      :output(receiver, bytes) => @read_lines(receiver, bytes, has_ended: false)
+      :output(receiver, bytes) => @read_lines(receiver, bytes)
       :exited(receiver, result) => {
         report.log_exit(receiver, result.status)
-        if result.status is not :exited(0) { @has_failed_decoder = true }
-        @close(receiver)
+        is_finished = result.status is :exited(0)
+        if not is_finished { @has_failed_decoder = true }
+        @close(receiver, is_finished)
       }
       :error(_, _) | :writable(_) => panic("only a decoder's output is a pipe")
     }
   }
 }
 
-fn Feed.close(edit self, receiver: Size) {
-  @read_lines(receiver, [], has_ended: true)
-  _ = @readers.swap_remove(receiver)
+// The last line may have no line ending. Unless the decoder finished, it may then have lost some
+// digits of its time, and still look like a message.
+fn Feed.close(edit self, receiver: Size, is_finished: Bool) {
+  var reader = @readers.swap_remove(receiver) else panic("a stream only ends once")
+  var no_bytes = List<u8>()
+  if next_line(edit reader, edit no_bytes, has_ended: true) {
+    origin = Origin { receiver, line: reader.number }
+    if is_finished {
+      admit(edit @merge, reader.line(), origin)
+    } else {
+      report.log_bad_line(reader.line(), origin, :cut_off)
+    }
+  }
+
   @merge.close(receiver)
 }
 
-fn Feed.read_lines(edit self, receiver: Size, take bytes: List<u8>, has_ended: Bool = false) {
+fn Feed.read_lines(edit self, receiver: Size, take bytes: List<u8>) {
   edit reader = @readers.get(receiver) else panic("a stream that has ended is silent")
-  now = Clock.monotonic()
-  while next_line(edit reader, edit bytes, has_ended) {
-    line = reader.line()
-    if line.trim().is_empty() { continue }
-    origin = Origin { receiver, line: reader.number }
-    heard = message.parse(line, origin) catch Flaw(flaw) {
-      report.log_bad_line(line, origin, flaw)
-      continue
-    }
-
-    @merge.add(heard, now)
+  while next_line(edit reader, edit bytes, has_ended: false) {
+    admit(edit @merge, reader.line(), Origin { receiver, line: reader.number })
   }
+}
+
+// Adds a line's message to the merge, or logs why it can't be used.
+fn admit(edit merging: Merge, line: [u8], origin: Origin) {
+  if line.trim().is_empty() { return }
+  heard = message.parse(line, origin) catch Flaw(flaw) {
+    return report.log_bad_line(line, origin, flaw)
+  }
+
+  if merging.is_too_far_ahead(heard.time, Clock.now()) {
+    return report.log_unused(heard, :future_time)
+  }
+
+  merging.add(heard, Clock.monotonic())
 }
 
 fn next_line(edit reader: LineReader, edit bytes: List<u8>, has_ended: Bool) -> Bool {

@@ -4,7 +4,7 @@ import io
 import logging
 import ./fix { Fix }
 import ./message { Flaw, Message, Origin, Time }
-import ./outcome { Outcome }
+import ./outcome { Outcome, Reason }
 
 fn label(origin: Origin) -> Text { "{origin.receiver}:{origin.line}" }
 
@@ -46,6 +46,10 @@ fn rejection(reason: Str, heard: Message) -> List<(LogLine, LogLine)> {
   ]
 }
 
+pub fn log_unused(heard: Message, why: Reason) {
+  logging.warn("message rejected", rejection(why.name, heard))
+}
+
 pub fn publish(outcomes: [Outcome]) {
   var tracks = ""
   for result in outcomes {
@@ -61,7 +65,7 @@ pub fn publish(outcomes: [Outcome]) {
         fields.push(("earliest", "{time_text(earliest)}"))
         logging.info("message dropped", fields)
       }
-      :unused(heard, why) => logging.warn("message rejected", rejection(why.name, heard))
+      :unused(heard, why) => log_unused(heard, why)
     }
   }
 
