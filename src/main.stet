@@ -3,6 +3,7 @@
 // Runs each receiver's decoder, and prints one feed of positions.
 import cli
 import io
+import sockets
 import ./receivers
 
 // Merges compact position messages from several receivers, and prints where each transmitter is.
@@ -19,11 +20,22 @@ Options is cli.Cli {
 type Commands = List<Text> where it.size > 0
 type Wait = Duration where it >= 0s, "can't be negative"
 
-fn main() -> u8 {
-  options = cli.read<Options>("fuser") catch e { return cli.report(e) }
+fn fuse(options: Options) -> u8 {
   all_succeeded = receivers.run(options.decoders, options.wait) catch e {
+    // A reader that goes away, as `head` does, gets the exit code that shells expect.
+    if e.reason is :closed { return 141 }
     return io.report(3, "fuser: the output is incomplete: {e}")
   }
 
   if all_succeeded { 0 } else { 1 }
+}
+
+fn main() -> u8 {
+  options = cli.read<Options>("fuser") catch e { return cli.report(e) }
+
+  // A signal cancels the work, which then needs long enough to stop the decoders.
+  (exit_code, received) =
+    sockets.until_signal([:int, :term, :hup], receivers.grace * 2, () => fuse(options))
+  if received is some(signal) { Signals.exit_with_signal(signal) }
+  exit_code
 }

@@ -124,6 +124,31 @@ test "a clock that's ahead by less than the wait is accepted" {
   })
 }
 
+test "a signal uses what's held, gives reasons for the rest, and stops the decoders" {
+  on_machine(() => {
+    decoder("north", [:stdout("a {odd} 1\na {even} 2\nb {odd} 3\nb {even} 4"), :sleep(1h)])
+    decoder("south", [:sleep(1h)])
+    process = start_command("north south")
+    expect process.wait_for_exit(1s) is none and process.stdout() == ""
+    process.signal(:term)
+    expect process.wait_for_exit(1s) == 143 and process.stdout() == "2 a {place}\n"
+    expect process.stderr().contains(`reason="no_partner" from="1:3"`)
+    expect process.stderr().contains(`reason="cut_off" from="1:4"`)
+
+    // Each decoder is asked to stop, and woken in case it's suspended, before its group is killed.
+    expect Exec.signals == [:term, :cont, :term, :cont, :kill, :kill]
+  })
+}
+
+test "a reader that goes away stops the decoders" {
+  on_machine(() => {
+    decoder("north", [:stdout("a {odd} 1\na {even} 2\n"), :sleep(1h)])
+    process = start_command("north")
+    process.close_output()
+    expect process.wait_for_exit(1m) == 141 and Exec.signals == [:term, :cont, :kill]
+  })
+}
+
 test "a wrong command line exits with 2" {
   on_machine(() => {
     expect run_command("").exit_code == 2

@@ -12,7 +12,7 @@ import ./outcome { Outcome }
 import ./report
 
 // How long a decoder has to release its radio, between SIGTERM and SIGKILL.
-const grace = 2s
+pub const grace = 2s
 
 type Feed {
   decoders: Children<Size>,
@@ -23,8 +23,8 @@ type Feed {
   has_failed_decoder: Bool = false,
 }
 
-// Runs the shell commands until they've all ended. Returns false if any of them failed, and fails
-// if the tracks can't be written.
+// Runs the shell commands until they've all ended, or the task is canceled. Returns false if any of
+// them failed, and fails if the tracks can't be written.
 pub fn run(commands: [Text], wait: Duration) -> Bool {
   var feed = Feed {
     decoders: Children<Size>.new(0),  // They're sent no input.
@@ -34,7 +34,12 @@ pub fn run(commands: [Text], wait: Duration) -> Bool {
   }
 
   for index, command in commands { feed.start(index + 1, command) }
-  feed.follow()
+  feed.follow() catch e {
+    feed.decoders.stop_all()
+    fail e
+  }
+
+  feed.decoders.stop_all()
   not feed.has_failed_decoder
 }
 
@@ -50,10 +55,14 @@ fn Feed.start(edit self, receiver: Size, command: Str) {
 }
 
 fn Feed.follow(edit self) {
-  while not @decoders.is_empty() {
+  while not @decoders.is_empty() and not tasks.is_canceled() {
     @read_round()
     @publish_ready()
   }
+
+  // After a signal, the messages that are still held get their positions or their reasons too.
+  for receiver in @readers.keys() { @close(receiver, is_finished: false) }
+  @publish_ready()
 
   var outcomes = List<Outcome>()
   @fuser.finish(edit outcomes)

@@ -2,6 +2,7 @@
 import exec
 import io
 import logging
+import tasks
 import ./fix { Fix }
 import ./message { Flaw, Message, Origin, Time }
 import ./outcome { Outcome, Reason }
@@ -69,5 +70,6 @@ pub fn publish(outcomes: [Outcome]) {
     }
   }
 
-  if not tracks.is_empty() { io.write_stdout(tracks) }
+  // A signal mustn't lose positions that have already been decoded.
+  if not tracks.is_empty() { tasks.uncanceled(forever, () => io.write_stdout(tracks)) }
 }

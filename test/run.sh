@@ -15,3 +15,34 @@ test $status = 1
 test "$(cat tracks)" = '2.5 a 52.257202 3.919373'
 grep -q 'missing.*not found' log
 grep -q 'decoder failed receiver=1' log
+
+status=0
+"$PROGRAM" 'cat north' > /dev/full 2> log || status=$?
+test $status = 3
+grep -q 'the output is incomplete' log
+
+# wait_for TEST...: waits up to twenty seconds for the test to pass.
+wait_for() {
+  for _ in $(seq 200); do
+    if "$@"; then return; fi
+    sleep 0.1
+  done
+  echo "still not true: $*"
+  exit 1
+}
+
+# Positions come out while one decoder is quiet and another floods the log, and SIGTERM gives the
+# decoders time to clean up.
+"$PROGRAM" --wait 200ms 'cat north; sleep 60' 'timeout 60 yes nonsense' \
+  "trap 'sleep 0.2; touch stopped; exit' TERM; touch started; sleep 60 & wait" \
+  > live 2> /dev/null &
+fuser=$!
+trap 'kill $fuser 2> /dev/null || true' EXIT
+wait_for test -e started
+wait_for grep -q '^2.5 a ' live
+kill -TERM $fuser
+status=0
+wait $fuser || status=$?
+trap - EXIT
+test $status = 143
+test -e stopped
