@@ -23,10 +23,10 @@ pub data Fields { latitude: Field, longitude: Field }
 // Why a pair has no position.
 pub type Refusal = latitude_out_of_range | different_zones
 
-pub type ZoneCount = Int where 1 <= it <= latitude_zones
+type ZoneCount = Int where 1 <= it <= latitude_zones
 
 // An exact angle: so many steps around a circle that has this many zones.
-pub data Angle { steps: Int, zones: ZoneCount }
+data Angle { steps: Int, zones: ZoneCount }
   where -zones * (steps_per_zone / 2) <= steps < zones * (steps_per_zone / 2)
 
 // Returns the angle to the nearest unit, where a degree has `per_degree` units.
@@ -57,6 +57,30 @@ fn locate(even: Field, odd: Field, even_zones: ZoneCount, half: Parity) -> Angle
   Angle { steps: if 2 * steps < circle { steps } else { steps - circle }, zones }
 }
 
+// A transmitter sends only the low 17 bits of its count of steps. `locate` recovers both whole
+// counts, provided that it moved by less than half the difference between an even and an odd zone.
+// For latitudes, that's about 5.6 km.
+pub proof fn locate_undoes_encoding(even: Angle, odd: Angle, even_field: Field, odd_field: Field) {
+  require odd.zones == max(even.zones - 1, 1)
+  require even_field == even.steps.floor_mod(131_072) and odd_field == odd.steps.floor_mod(131_072)
+  require even.zones == 1 or (even.steps * odd.zones - odd.steps * even.zones).abs() < 65_536
+
+  claim locate(even_field, odd_field, even.zones, :even) == even
+  claim locate(even_field, odd_field, even.zones, :odd) == odd
+
+  // The gap between the fields gives a number that equals each half's zone, modulo its zone count.
+  if even.zones > 1 {
+    even_zone = even.steps.floor_div(131_072)
+    odd_zone = odd.steps.floor_div(131_072)
+    zone = odd_zone * even.zones - even_zone * odd.zones
+    gap = even_field * odd.zones - odd_field * even.zones
+    prove gap == even.steps * odd.zones - odd.steps * even.zones + 131_072 * zone
+    prove (gap + 65_536).floor_div(131_072) == zone
+    prove zone.floor_mod(even.zones) == even_zone.floor_mod(even.zones) by { cases even.zones }
+    prove zone.floor_mod(odd.zones) == odd_zone.floor_mod(odd.zones) by { cases even.zones }
+  }
+}
+
 // The highest latitude that has 59 longitude zones, then 58, and so on down to 2, in units of
 // 1e-8 degrees. Apart from 87 itself, no message can give a latitude within 8 units of one of them.
 const band_limits: [Int; 58] = [
@@ -72,18 +96,42 @@ const band_limits: [Int; 58] = [
 ]
 
 // Returns a latitude's zone number (CPR's NL), which is how many longitude zones it has.
-pub fn zone_number(latitude: Angle) -> ZoneCount {
+fn zone_number(latitude: Angle) -> ZoneCount {
   from_equator = latitude.in_units(100_000_000).abs()
   1 + band_limits.count(limit => from_equator <= limit)
 }
 
 // Returns the latitude that one half of a pair gives. It may be beyond a pole.
-pub fn latitude_of(even: Fields, odd: Fields, half: Parity) -> Angle {
+fn latitude_of(even: Fields, odd: Fields, half: Parity) -> Angle {
   locate(even.latitude, odd.latitude, latitude_zones, half)
+}
+
+pub spec fn share_a_zone(even: Fields, odd: Fields) -> Bool {
+  zone_number(latitude_of(even, odd, :even)) == zone_number(latitude_of(even, odd, :odd))
+}
+
+spec fn is_on_the_globe(angle: Angle) -> Bool {
+  -90 * angle.zones * 131_072 <= 360 * angle.steps <= 90 * angle.zones * 131_072
+}
+
+// Whether `degrees` is within half a millionth of a degree of the angle.
+spec fn is_nearest(degrees: Degrees, angle: Angle) -> Bool {
+  circle = angle.zones * 131_072
+  2 * (degrees.units * circle - angle.steps * 360_000_000).abs() <= circle
 }
 
 // Returns where the transmitter was when it sent the `newer` half.
 pub fn decode(even: Fields, odd: Fields, newer: Parity) -> Position {
+  claim succeeds
+    == (share_a_zone(even, odd)
+      and is_on_the_globe(latitude_of(even, odd, :even))
+      and is_on_the_globe(latitude_of(even, odd, :odd)))
+  claim if succeeds {
+    latitude = latitude_of(even, odd, newer)
+    longitude = locate(even.longitude, odd.longitude, zone_number(latitude), newer)
+    is_nearest(result.latitude, latitude) and is_nearest(result.longitude, longitude)
+  }
+
   even_latitude = latitude_of(even, odd, :even)
   odd_latitude = latitude_of(even, odd, :odd)
   if not (even_latitude.is_latitude() and odd_latitude.is_latitude()) {

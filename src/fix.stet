@@ -16,6 +16,10 @@ pub type Fix {
   claim @older.content.transmitter == @newer.content.transmitter
   claim @older.content.parity != @newer.content.parity
   claim @older.time <= @newer.time <= @older.time + 10
+  claim match @newer.content.parity {
+    :even => cpr.share_a_zone(fields(@newer), fields(@older))
+    :odd => cpr.share_a_zone(fields(@older), fields(@newer))
+  }
 
 pub fn are_halves(older: Message, newer: Message) -> Bool {
   older.content.transmitter == newer.content.transmitter

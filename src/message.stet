@@ -54,6 +54,16 @@ fn parse_time(word: Str) -> Time? {
 }
 
 pub fn parse(line: [u8], origin: Origin) -> Message {
+  // Each field is the whole number that the line has in its place.
+  claim if succeeds {
+    line.utf8() is some(whole)
+      and whole.words().list() is [_, _, north, east, _]
+      and north.parse_digits(10) is some(a)
+      and a == result.content.latitude
+      and east.parse_digits(10) is some(b)
+      and b == result.content.longitude
+  }
+
   text = line.utf8() else fail Flaw.not_utf8
   [id, flag, latitude, longitude, time] = text.words().list() else fail Flaw.not_five_words
 
