@@ -24,3 +24,23 @@
 5. A message that several receivers heard counts once, at its earliest receive time.
 6. No message vanishes: it's half of a printed position, or the log says why it isn't.
 7. A receiver that goes quiet, prints nonsense or dies doesn't stop the feed from the others.
+
+## Other rules
+- Ids are compared exactly, so `4ca2d6` and `4CA2D6` are different transmitters. An id may be any
+  word without control characters.
+- Blank lines are skipped, but count in line numbers. A last line needs no line ending if its decoder
+  exits with 0.
+- Each message pairs with the latest one of the other flag, even if that has been paired before. The
+  position and its time are the newer half's.
+- A rejected pair's log line is the reason for both of its halves. Either may still be used in a
+  later pair.
+- `no_partner` is logged once a message from more than ten seconds later is used, or at the end.
+- Messages with the same receive time are taken in order of receiver, and then of line.
+- The same content from the same receiver is a new message. If a transmitter stands still, a repeat
+  may be taken for a copy of one that this receiver missed in the last ten seconds.
+- A latitude of exactly 87 degrees has zone number 2. The date line is printed as -180.
+- A decoder that ends isn't restarted. Decoders get no input and can't prompt at the terminal, and
+  what they print on standard error is passed through.
+- SIGINT, SIGTERM and SIGHUP use the messages that have been read, and end the program by that
+  signal. A closed output pipe ends it with 141. Either way, the decoders get SIGTERM, and SIGKILL two
+  seconds later.

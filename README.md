@@ -1,3 +1,64 @@
 # Even-Odd Position Fuser
-Merges compact position messages from several receivers, and decodes positions from even/odd pairs.
-SPEC.md describes it, and NOTES.md has its rules.
+Runs a decoder for each of your radio receivers, merges what they print, drops the copies that more
+than one of them heard, and decodes even/odd pairs into one feed of positions. The encoding is
+airborne Compact Position Reporting (CPR), as in ADS-B.
+
+## Running it
+`stet build` writes the program to tmp/main. Give it one shell command for each receiver:
+
+    tmp/main 'echo 40621D odd 74158 50194 1457996400; echo 40621D even 93000 51372 1457996402.3' \
+             'echo 40621D even 93000 51372 1457996402.1'
+
+**A decoder prints** lines of `ID even|odd LATITUDE LONGITUDE TIME`. The two fields are decimal
+numbers from 0 to 131071, and the time is in Unix seconds, with up to nine decimal places. It should
+flush each line, which `stdbuf -oL` makes most programs do.
+
+**Standard output** has the tracks, as lines of `TIME ID LATITUDE LONGITUDE`, in order of time. The
+lines with one id are that transmitter's track. The example prints:
+
+    1457996402.1 40621D 52.257202 3.919373
+
+**Standard error** has the log, where `from` is the receiver's number and then its line's:
+
+    info: message dropped reason="duplicate" from="1:2" id="40621D" received="1457996402.3" earliest="1457996402.1"
+
+| Reason | Meaning |
+|-|-|
+| `duplicate` | Another receiver heard it first |
+| `no_partner` | The other half didn't come within ten seconds, or before the end |
+| `superseded` | A newer message with the same flag came before the other half did |
+| `different_zones` | The pair's halves give different latitude zone numbers |
+| `latitude_out_of_range` | The pair gives a latitude beyond a pole |
+| `late` | Messages with later receive times had already been used |
+| `future_time` | Its time is ahead of this machine's clock by more than the wait |
+| `latitude_over_17_bits`, `longitude_over_17_bits` | The field is above 131071 |
+| `cut_off` | The decoder failed or was stopped partway through the line |
+| `not_utf8`, `not_five_words`, `bad_id`, `bad_flag`, `latitude_not_a_number`, `longitude_not_a_number`, `bad_time` | The line isn't in the format above |
+
+**`--wait DURATION`** is how long a message is held in case a quiet receiver heard an earlier one,
+and is `2s` by default. Raise it if you see `late` or `future_time`: it has to cover the decoders'
+delays and the differences between their clocks. To replay recordings, use a long one such as `1h`.
+
+It runs until every decoder has ended, or until Ctrl-C. It exits with 0, with 1 if a decoder failed,
+with 2 for a wrong command line, or with 3 if the tracks couldn't be written.
+
+## What's proved
+- Every decoded position comes from an even and an odd message of one transmitter, received within
+  ten seconds of each other, that give the same zone number. The table of zone numbers is only
+  tested, against the standard's formula.
+- A pair's fields decode exactly when they give the same zone number and neither is beyond a pole.
+- An accepted field is the whole number that the line had, and fits in 17 bits. That good lines are
+  accepted is only tested.
+- A decoded latitude is from -90 to 90, and a longitude from -180 to 180. Their types say so, and a
+  release build proves that decoding never breaks that, or panics in any other way.
+- The arithmetic recovers the very coordinate that was encoded, and rounds it to the nearest
+  millionth of a degree, provided that the transmitter moved less than about 5 km between the halves.
+  CPR can't detect a larger move or a corrupted field, which may give a wrong position.
+
+## What's only tested
+- Counting each message once at its earliest time, choosing its partner, and giving a reason for each
+  unused one. These are compared with a slow model, on generated traffic.
+- The merge's order and waits, the decoder processes, signals, and the text that's printed. These run
+  on a simulated machine, and with real processes in test/run.sh.
+- The whole program, on 500 moving transmitters and three receivers, in test/traffic.py. An hour of
+  that traffic is five million messages, which took 10 seconds and 13 MB.
