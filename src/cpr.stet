@@ -59,11 +59,20 @@ fn locate(even: Field, odd: Field, even_zones: ZoneCount, half: Parity) -> Angle
 
 // A transmitter sends only the low 17 bits of its count of steps. `locate` recovers both whole
 // counts, provided that it moved by less than half the difference between an even and an odd zone.
-// For latitudes, that's about 5.6 km.
-pub proof fn locate_undoes_encoding(even: Angle, odd: Angle, even_field: Field, odd_field: Field) {
+// For latitudes, that's about 5.6 km. `turns` is 1 or -1 if it crossed the date line, and else 0.
+pub proof fn locate_undoes_encoding(
+  even: Angle,
+  odd: Angle,
+  even_field: Field,
+  odd_field: Field,
+  turns: Int,
+) {
+  require -1 <= turns <= 1
   require odd.zones == max(even.zones - 1, 1)
   require even_field == even.steps.floor_mod(131_072) and odd_field == odd.steps.floor_mod(131_072)
-  require even.zones == 1 or (even.steps * odd.zones - odd.steps * even.zones).abs() < 65_536
+  require even.zones == 1
+    or ((even.steps + turns * even.zones * 131_072) * odd.zones - odd.steps * even.zones).abs()
+      < 65_536
 
   claim locate(even_field, odd_field, even.zones, :even) == even
   claim locate(even_field, odd_field, even.zones, :odd) == odd
@@ -72,9 +81,10 @@ pub proof fn locate_undoes_encoding(even: Angle, odd: Angle, even_field: Field, 
   if even.zones > 1 {
     even_zone = even.steps.floor_div(131_072)
     odd_zone = odd.steps.floor_div(131_072)
-    zone = odd_zone * even.zones - even_zone * odd.zones
+    zone = odd_zone * even.zones - (even_zone + turns * even.zones) * odd.zones
     gap = even_field * odd.zones - odd_field * even.zones
-    prove gap == even.steps * odd.zones - odd.steps * even.zones + 131_072 * zone
+    even_steps = even.steps + turns * even.zones * 131_072
+    prove gap == even_steps * odd.zones - odd.steps * even.zones + 131_072 * zone
     prove (gap + 65_536).floor_div(131_072) == zone
     prove zone.floor_mod(even.zones) == even_zone.floor_mod(even.zones) by { cases even.zones }
     prove zone.floor_mod(odd.zones) == odd_zone.floor_mod(odd.zones) by { cases even.zones }

@@ -46,6 +46,16 @@ test "the poles, the equator and the date line" {
   }
 }
 
+test "a pair may cross the date line" {
+  side = each(1.0, -1.0)
+  even_place = (50.0, 179.99 * side)
+  odd_place = (50.0, -179.99 * side)
+  for (newer, longitude) in [(Parity.even, even_place.1), (Parity.odd, odd_place.1)] {
+    found = decode_at(even_place, odd_place, newer)
+    expect (F64(found.longitude.units) / 1e6 - longitude).abs() <= half_step(37) + 5e-7
+  }
+}
+
 test "a pair from either side of a zone's edge is refused" {
   side = each(1.0, -1.0)
   expect decode_at(
