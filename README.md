@@ -49,8 +49,9 @@ with 2 for a wrong command line, or with 3 if the tracks couldn't be written.
 - A pair's fields decode exactly when they give the same zone number and neither is beyond a pole.
 - An accepted field is the whole number that the line had, and fits in 17 bits. That good lines are
   accepted is only tested.
-- A decoded latitude is from -90 to 90, and a longitude from -180 to 180. Their types say so, and a
-  release build proves that decoding never breaks that, or panics in any other way.
+- A decoded latitude is from -90 to 90, and a longitude from -180 to 180. No pair of messages can
+  make decoding break that or crash, and no line can crash the parser. `stet prove` checks this, so
+  the gate does too.
 - The arithmetic recovers the very coordinate that was encoded, and rounds it to the nearest
   millionth of a degree, provided that the transmitter moved less than about 5 km between the halves.
   CPR can't detect a larger move or a corrupted field, which may give a wrong position.

@@ -132,6 +132,14 @@ spec fn is_nearest(degrees: Degrees, angle: Angle) -> Bool {
 
 // Returns where the transmitter was when it sent the `newer` half.
 pub fn decode(even: Fields, odd: Fields, newer: Parity) -> Position {
+  // The ranges hold without a guard ever failing, whatever the fields are. `must not panic` is left
+  // to a release, but `stet prove` checks this. The numbers are repeated from SPEC.md, so that
+  // widening a type doesn't loosen the rule.
+  claim never panics
+  claim if succeeds {
+    -90 <= result.latitude <= 90 and -180 <= result.longitude <= 180
+  }
+
   claim succeeds
     == (share_a_zone(even, odd)
       and is_on_the_globe(latitude_of(even, odd, :even))

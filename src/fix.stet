@@ -34,6 +34,7 @@ fn fields(half: Message) -> Fields {
 // Fails with a `cpr.Refusal` if the pair has no position.
 pub fn Fix.decode(older: Message, newer: Message) -> Fix {
   proved require are_halves(older, newer)
+  claim never panics
 
   position = match newer.content.parity {
     :even => cpr.decode(fields(newer), fields(older), :even)

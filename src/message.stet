@@ -54,6 +54,9 @@ fn parse_time(word: Str) -> Time? {
 }
 
 pub fn parse(line: [u8], origin: Origin) -> Message {
+  // No line can crash the program, however garbled it is.
+  claim never panics
+
   // Each field is the whole number that the line has in its place.
   claim if succeeds {
     line.utf8() is some(whole)
