@@ -124,10 +124,23 @@ spec fn is_on_the_globe(angle: Angle) -> Bool {
   -90 * angle.zones * 131_072 <= 360 * angle.steps <= 90 * angle.zones * 131_072
 }
 
+pub spec fn has_position(even: Fields, odd: Fields) -> Bool {
+  share_a_zone(even, odd)
+    and is_on_the_globe(latitude_of(even, odd, :even))
+    and is_on_the_globe(latitude_of(even, odd, :odd))
+}
+
 // Whether `degrees` is within half a millionth of a degree of the angle.
 spec fn is_nearest(degrees: Degrees, angle: Angle) -> Bool {
   circle = angle.zones * 131_072
   2 * (degrees.units * circle - angle.steps * 360_000_000).abs() <= circle
+}
+
+// Whether `position` is the one that the `newer` half of this pair gives.
+pub spec fn is_position_of(position: Position, even: Fields, odd: Fields, newer: Parity) -> Bool {
+  latitude = latitude_of(even, odd, newer)
+  longitude = locate(even.longitude, odd.longitude, zone_number(latitude), newer)
+  is_nearest(position.latitude, latitude) and is_nearest(position.longitude, longitude)
 }
 
 // Returns where the transmitter was when it sent the `newer` half.
@@ -140,15 +153,8 @@ pub fn decode(even: Fields, odd: Fields, newer: Parity) -> Position {
     -90 <= result.latitude <= 90 and -180 <= result.longitude <= 180
   }
 
-  claim succeeds
-    == (share_a_zone(even, odd)
-      and is_on_the_globe(latitude_of(even, odd, :even))
-      and is_on_the_globe(latitude_of(even, odd, :odd)))
-  claim if succeeds {
-    latitude = latitude_of(even, odd, newer)
-    longitude = locate(even.longitude, odd.longitude, zone_number(latitude), newer)
-    is_nearest(result.latitude, latitude) and is_nearest(result.longitude, longitude)
-  }
+  claim succeeds == has_position(even, odd)
+  claim if succeeds { is_position_of(result, even, odd, newer) }
 
   even_latitude = latitude_of(even, odd, :even)
   odd_latitude = latitude_of(even, odd, :odd)
@@ -163,4 +169,59 @@ pub fn decode(even: Fields, odd: Fields, newer: Parity) -> Position {
     latitude: latitude_of(even, odd, newer).degrees(),
     longitude: locate(even.longitude, odd.longitude, zones, newer).degrees(),
   }
+}
+
+// Where a transmitter really was, in the steps that it rounds to before it sends a message.
+pub data Place { latitude: Angle, longitude: Angle }
+
+// The standard's encoder: whether a transmitter at `place` sends these fields with this flag.
+pub spec fn sends(place: Place, parity: Parity, latitude: Field, longitude: Field) -> Bool {
+  fewer = if parity is :odd { 1 } else { 0 }
+  place.latitude.zones == 60 - fewer
+    and place.longitude.zones == max(zone_number(place.latitude) - fewer, 1)
+    and latitude == place.latitude.steps.floor_mod(131_072)
+    and longitude == place.longitude.steps.floor_mod(131_072)
+}
+
+// Whether two angles differ by less than half the difference between an even and an odd zone, once
+// the first has gone `turns` times around the circle.
+spec fn are_close(a: Angle, b: Angle, turns: Int) -> Bool {
+  ((a.steps + turns * a.zones * 131_072) * b.zones - b.steps * a.zones).abs() < 65_536
+}
+
+// Whether a move is short enough for CPR, which is about 5 km. It may cross the date line, and near
+// a pole, where there's one zone, it may end at any longitude.
+pub spec fn is_short_move(a: Place, b: Place) -> Bool {
+  are_close(a.latitude, b.latitude, 0)
+    and (max(a.longitude.zones, b.longitude.zones) == 1
+      or are_close(a.longitude, b.longitude, -1)
+      or are_close(a.longitude, b.longitude, 0)
+      or are_close(a.longitude, b.longitude, 1))
+}
+
+pub spec fn is_at(position: Position, place: Place) -> Bool {
+  is_nearest(position.latitude, place.latitude) and is_nearest(position.longitude, place.longitude)
+}
+
+pub proof fn pair_gives_true_place(
+  position: Position,
+  even: Fields,
+  odd: Fields,
+  newer: Parity,
+  even_place: Place,
+  odd_place: Place,
+) {
+  require sends(even_place, :even, even.latitude, even.longitude)
+  require sends(odd_place, :odd, odd.latitude, odd.longitude)
+  require is_short_move(even_place, odd_place) or is_short_move(odd_place, even_place)
+  require share_a_zone(even, odd) and is_position_of(position, even, odd, newer)
+
+  claim is_at(position, if newer is :even { even_place } else { odd_place })
+
+  locate_undoes_encoding(even_place.latitude, odd_place.latitude, even.latitude, odd.latitude, 0)
+  a = even_place.longitude
+  b = odd_place.longitude
+  prove are_close(b, a, 1) == are_close(a, b, -1) and are_close(b, a, -1) == are_close(a, b, 1)
+  turns = if are_close(a, b, -1) { -1 } else if are_close(a, b, 1) { 1 } else { 0 }
+  locate_undoes_encoding(a, b, even.longitude, odd.longitude, turns)
 }

@@ -40,6 +40,13 @@ test "positions are printed, and everything else is logged with its reason" {
   })
 }
 
+test "the position and the time are the newer half's" {
+  on_machine(() => {
+    decoder("north", [:stdout("a {even} 1\na {odd} 2\na {even} 3\n")])
+    expect run_command("north").stdout == "2 a 52.265780 3.938913\n3 a {place}\n"
+  })
+}
+
 test "the earliest copy counts, whichever decoder prints first" {
   (first, second) = each((0s, 1s), (1s, 0s), (0s, 0s))
   on_machine(() => {
