@@ -1,4 +1,4 @@
-import ./message { Origin }
+import ./message { Origin, Seconds }
 
 // The fields of a pair that decodes to 52.26 N, 3.92 E.
 const even = "even 93000 51372"
@@ -16,11 +16,13 @@ fn fuse(lines: [(Size, Text)]) -> Text {
   outcomes.map(outcome => summary(outcome)).join(", ")
 }
 
+fn time_text(time: Seconds) -> Text { time.text().without_trailing_zeros() }
+
 fn summary(result: Outcome) -> Text {
   match result {
     :decoded(fix) => "{fix.older.origin.line}+{fix.newer.origin.line}"
     :refused(older, newer, why) => "{older.origin.line}+{newer.origin.line} {why.name}"
-    :duplicate(heard, earliest) => "{heard.origin.line} heard at {earliest.to_int(:down)}"
+    :duplicate(heard, earliest) => "{heard.origin.line} heard at {time_text(earliest)}"
     :unused(heard, why) => "{heard.origin.line} {why.name}"
   }
 }
@@ -53,6 +55,18 @@ test "a track picks up again after it crosses into another zone" {
 
 test "a message from before one that's been used is late" {
   expect fuse([(1, "a {even} 2"), (2, "a {odd} 1"), (2, "a {odd} 3")]) == "2 late, 1+3"
+}
+
+test "a message is late by as little as a nanosecond, but a tie isn't late" {
+  early = each("2.499999999", "2.4", "2.000000001", "2", "0")
+  expect fuse([(1, "a {even} 2.5"), (2, "a {odd} {early}")]) == "2 late, 1 no_partner"
+  expect fuse([(1, "a {even} 2.5"), (2, "a {even} {early}")]) == "2 late, 1 no_partner"
+  expect fuse([(1, "a {even} 2.5"), (2, "a {odd} 2.5")]) == "1+2"
+}
+
+test "a late message doesn't turn time back for the next one" {
+  expect fuse([(1, "a {even} 2.5"), (2, "a {odd} 2.3"), (2, "a {odd} 2.4")])
+    == "2 late, 3 late, 1 no_partner"
 }
 
 test "a message that three receivers heard counts once" {
@@ -96,7 +110,22 @@ table Place | even: Str          | odd: Str {
 type Id = a | b
 type Receiver = Int where 1 <= it <= 3
 type Step = Int where -1 <= it <= 6
-data Report { id: Id, is_even: Bool, place: Place, receiver: Receiver, after: Step }
+
+// What's added to a step's whole seconds, so that times fall on each limit and just beside it.
+table Nudge     | nanoseconds: Int {
+  exact         | 0
+  tick_later    | 1
+  tick_sooner   | -1
+  half_later    | 500_000_000
+  little_sooner | -300_000_000
+}
+
+data Report { id: Id, is_even: Bool, place: Place, receiver: Receiver, after: Step, nudge: Nudge }
+
+// The model's times are in nanoseconds.
+const one_second = 1_000_000_000
+
+fn Report.delay(self) -> Int { @after * one_second + @nudge.nanoseconds }
 
 // A transmission, as the model remembers it. It never forgets one.
 data Sent { number: Int, report: Report, time: Int, heard_by: List<Int>, was_paired: Bool = false }
@@ -104,10 +133,10 @@ data Sent { number: Int, report: Report, time: Int, heard_by: List<Int>, was_pai
 // A slow model of the rules, which returns a line for each outcome, in no particular order. It says
 // which messages pair, and leaves their decoding to cpr.tests.
 fn model(reports: [Report]) -> List<Text> {
-  var sent = List<Sent>(), said = List<Text>(), time = 1000, latest = 0
+  var sent = List<Sent>(), said = List<Text>(), time = 1000 * one_second, latest = 0
   for index, report in reports {
     number = index + 1
-    time += report.after
+    time += report.delay()
     if time < latest {
       said.push("{number} late")
       continue
@@ -115,7 +144,7 @@ fn model(reports: [Report]) -> List<Text> {
 
     latest = time
     indexes = List.filled_by(sent.size, at => at)
-    is_near = sent.map(past => past.report.id == report.id and time - past.time <= 10)
+    is_near = sent.map(past => past.report.id == report.id and time - past.time <= 10 * one_second)
     original = indexes.first_where(at => {
       is_near[at]
         and sent[at].report.is_even == report.is_even
@@ -125,7 +154,7 @@ fn model(reports: [Report]) -> List<Text> {
 
     if original is some(at) {
       sent[at].heard_by.push(report.receiver)
-      said.push("{number} heard at {sent[at].time}")
+      said.push("{number} heard at {time_text(Seconds.units(sent[at].time))}")
       continue
     }
 
@@ -143,7 +172,7 @@ fn model(reports: [Report]) -> List<Text> {
   for at, lone in sent {
     if lone.was_paired { continue }
     has_successor = sent[at + 1..].any(next => {
-      next.report.id == lone.report.id and next.time - lone.time <= 10
+      next.report.id == lone.report.id and next.time - lone.time <= 10 * one_second
     })
 
     said.push("{lone.number} {if has_successor { "superseded" } else { "no_partner" }}")
@@ -152,17 +181,24 @@ fn model(reports: [Report]) -> List<Text> {
   said
 }
 
-test "every message meets the fate that a slow model gives it" (reports: List<Report>) {
-  var lines = List<(Size, Text)>(), time = 1000
+fn expect_fates_of_model(reports: [Report]) {
+  var lines = List<(Size, Text)>(), time = 1000 * one_second
   for report in reports {
-    time += report.after
+    time += report.delay()
     fields = if report.is_even { report.place.even } else { report.place.odd }
-    lines.push((report.receiver, "{report.id.name} {fields} {time}"))
+    lines.push((report.receiver, "{report.id.name} {fields} {Seconds.units(time)}"))
   }
 
   fates = fuse(lines).replace(" different_zones", "").replace(" latitude_out_of_range", "")
   expect fates.split(',').map(fate => copy fate.trim()).sorted().join(", ")
     == model(reports).sorted().join(", ")
+}
+
+test "every message meets the fate that a slow model gives it" (reports: List<Report>) {
+  expect_fates_of_model(reports)
+
+  // Whole seconds give many more ties, and gaps of exactly ten seconds.
+  expect_fates_of_model(reports.map(report => Report { ..report, nudge: :exact }))
 }
 
 test "a lone message is given up on after ten seconds, without waiting for the end" {

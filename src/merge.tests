@@ -1,9 +1,13 @@
 import ./message { Content, Origin, Seconds }
 
 fn heard(receiver: Size, second: Size, line: Size = 1) -> Message {
+  heard_at(receiver, second * 1_000_000_000, line)
+}
+
+fn heard_at(receiver: Size, nanoseconds: Int, line: Size) -> Message {
   Message {
     content: Content { transmitter: "a", parity: :even, latitude: 0, longitude: 0 },
-    time: Seconds.units(second * 1_000_000_000),
+    time: Seconds.units(nanoseconds),
     origin: Origin { receiver, line },
   }
 }
@@ -63,17 +67,25 @@ test "receivers that are far ahead are left unread, and aren't taken to be quiet
 
 type Receiver = Int where 1 <= it <= 3
 type Small = Int where 0 <= it <= 3
-data Arrival { receiver: Receiver, seconds_later: Small, pause: Small }
+data Arrival { receiver: Receiver, ticks_later: Small, pause: Small }
+
+// How finely the receivers' clocks count.
+table Tick   | nanoseconds: Int {
+  second     | 1_000_000_000
+  tenth      | 100_000_000
+  nanosecond | 1
+}
 
 test "streams that are each in order come out in order, however they interleave" (
   arrivals: List<Arrival>,
+  tick: Tick,
 ) {
   var merge = Merge.new(3, forever), now = Clock.monotonic(), clocks = [0, 0, 0]
   var given = List<Message>(), released = List<Message>()
   for line, arrival in arrivals {
-    clocks[arrival.receiver - 1] += arrival.seconds_later
+    clocks[arrival.receiver - 1] += arrival.ticks_later * tick.nanoseconds
     now += arrival.pause * 1s
-    next = heard(arrival.receiver, clocks[arrival.receiver - 1], line)
+    next = heard_at(arrival.receiver, clocks[arrival.receiver - 1], line)
     given.push(next)
     released.append(merge.round(now, [next]))
   }
@@ -85,12 +97,14 @@ test "streams that are each in order come out in order, however they interleave"
 
 test "whatever the receive times, each message comes out once, by the end of its wait" (
   arrivals: List<(Receiver, u8, Small)>,
+  tick: Tick,
 ) {
   var merge = Merge.new(3, 2s), now = Clock.monotonic()
   var arrived = List<MonotonicTime>(), released = Set<Size>()
-  for line, (receiver, second, pause) in arrivals {
+  for line, (receiver, ticks, pause) in arrivals {
     arrived.push(now)
-    for one in merge.round(now, [heard(receiver, second, line)]) + merge.round(now + pause * 1s) {
+    next = heard_at(receiver, ticks * tick.nanoseconds, line)
+    for one in merge.round(now, [next]) + merge.round(now + pause * 1s) {
       expect released.add(one.origin.line)
     }
 
