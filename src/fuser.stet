@@ -10,6 +10,7 @@ pub type Fuser {
   duplicates: Duplicates,
   pairing: Pairing,
 }
+  claim @duplicates.now == @now
 
 pub fn Fuser.new() -> Fuser {
   Fuser { now: 0, duplicates: Duplicates.new(), pairing: Pairing.new() }
