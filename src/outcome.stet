@@ -15,3 +15,27 @@ pub type Outcome =
   | refused(older: Message, newer: Message, cpr.Refusal)
   | duplicate(Message, earliest: Time)
   | unused(Message, Reason)
+
+pub spec fn Outcome.names(self, heard: Message) -> Bool {
+  match self {
+    :decoded(found) => found.older == heard or found.newer == heard
+    :refused(older, newer, _) => older == heard or newer == heard
+    :duplicate(dropped, _) => dropped == heard
+    :unused(lone, _) => lone == heard
+  }
+}
+
+// Whether the message is half of a position, or has a reason why it isn't.
+pub spec fn is_settled(heard: Message, outcomes: [Outcome]) -> Bool {
+  any fate in outcomes { fate.names(heard) }
+}
+
+// Whether this is the pair's position, or its refusal if it has none.
+pub spec fn Outcome.is_pair_of(self, older: Message, newer: Message) -> Bool {
+  match self {
+    :decoded(found) => found.older == older and found.newer == newer
+    :refused(first, second, _) =>
+      first == older and second == newer and not fix.has_position(older, newer)
+    :duplicate(_, _) | :unused(_, _) => false
+  }
+}
