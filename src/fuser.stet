@@ -1,22 +1,102 @@
 // Turns one stream of messages into positions, and into reasons for the messages that give none.
-import ./duplicates { Duplicates }
+import ./duplicates { Duplicates, Transmission, is_copy }
 import ./message { Message, Time }
-import ./outcome { Outcome }
-import ./pairing { Pairing }
+import ./outcome { Outcome, is_settled }
+import ./pairing { Pairing, can_pair, only_adds_reasons, share_a_slot }
 
 pub type Fuser {
   // The latest receive time so far. Time never runs backward for the stages below.
-  now: Time,
+  pub readonly now: Time,
   duplicates: Duplicates,
   pairing: Pairing,
 }
   claim @duplicates.now == @now
+  // Only the earliest copy of a message is ever available as a partner.
+  claim every heard: Message {
+    if @pairing.holds(heard) { @has_counted(heard) }
+  }
+  // The latest with each id and flag stays available for ten seconds.
+  claim every at, sent in @history() {
+    if is_latest(at, @history()) and @now <= sent.counted.time + 10 { @pairing.holds(sent.counted) }
+  }
+
+spec fn is_latest(at: Int, history: [Transmission]) -> Bool {
+  0 <= at < history.size and every later in at + 1..history.size {
+    not share_a_slot(history[at].counted, history[later].counted)
+  }
+}
+
+// Every transmission so far, oldest first.
+pub spec fn Fuser.history(self) -> [Transmission] { @duplicates.history }
+
+spec fn Fuser.has_counted(self, heard: Message) -> Bool {
+  any sent in @history() { sent.counted == heard }
+}
+
+// Whether the message is still owed an outcome.
+pub spec fn Fuser.owes(self, heard: Message) -> Bool { @pairing.owes(heard) }
+
+// Whether a message is in time, and is no copy of an earlier one.
+spec fn Fuser.will_count(self, heard: Message) -> Bool {
+  heard.time >= @now and every sent in @history() { not is_copy(heard, sent) }
+}
 
 pub fn Fuser.new() -> Fuser {
+  claim result.now == 0 and result.history().size == 0
+
   Fuser { now: 0, duplicates: Duplicates.new(), pairing: Pairing.new() }
 }
 
 pub fn Fuser.add(edit self, heard: Message, edit outcomes: List<Outcome>) {
+  claim (old outcomes).is_prefix_of(outcomes)
+  claim @now == max(old @now, heard.time)
+
+  // No message vanishes.
+  claim @owes(heard) or is_settled(heard, outcomes)
+  claim every other: Message {
+    if (old self).owes(other) { @owes(other) or is_settled(other, outcomes) }
+  }
+
+  // A late message gets its reason, and changes nothing.
+  claim if heard.time < old @now {
+    outcomes == old outcomes + [:unused(heard, :late)] and identical(self, old self)
+  }
+
+  // A copy gets its reason, with the time of the copy that counted, and is never paired.
+  claim if heard.time >= old @now and not (old self).will_count(heard) {
+    identical(@pairing, old @pairing)
+      and @history().size == (old self).history().size
+      and any sent in (old self).history() {
+        is_copy(heard, sent)
+          and sent.counted.time <= heard.time
+          and outcomes == old outcomes + [:duplicate(heard, sent.counted.time)]
+      }
+  }
+
+  // Any other message counts, and pairs with the latest one of the other flag, if that's in time.
+  claim if (old self).will_count(heard) {
+    @history() == (old self).history() + [Transmission.of(heard)] and @pairing.holds(heard)
+  }
+
+  claim every at, sent in (old self).history() {
+    if (old self).will_count(heard)
+        and is_latest(at, (old self).history())
+        and can_pair(sent.counted, heard) {
+      outcomes.size > (old outcomes).size
+        and outcomes[outcomes.size - 1].is_pair_of(sent.counted, heard)
+    }
+  }
+
+  // Both halves of a position are earliest copies, and each is the newer half of at most one.
+  claim every at in (old outcomes).size..outcomes.size {
+    if outcomes[at] is :decoded(found) {
+      at == outcomes.size - 1
+        and found.newer == heard
+        and (old self).will_count(heard)
+        and (old self).has_counted(found.older)
+    }
+  }
+
   if heard.time < @now {
     outcomes.push(:unused(heard, :late))
     return
@@ -30,5 +110,15 @@ pub fn Fuser.add(edit self, heard: Message, edit outcomes: List<Outcome>) {
   }
 }
 
-// Call this when no more messages will come.
-pub fn Fuser.finish(edit self, edit outcomes: List<Outcome>) { @pairing.finish(edit outcomes) }
+// Call this when no more messages will come. It leaves the fuser as good as new.
+pub fn Fuser.finish(edit self, edit outcomes: List<Outcome>) {
+  claim only_adds_reasons(old outcomes, outcomes)
+  claim every heard: Message {
+    if (old self).owes(heard) { is_settled(heard, outcomes) }
+  }
+
+  claim every heard: Message { not @owes(heard) }
+
+  @pairing.finish(edit outcomes)
+  self = Fuser.new()
+}
