@@ -36,6 +36,8 @@
   later pair.
 - `no_partner` is logged once a message from more than ten seconds later is used, or at the end.
 - Messages with the same receive time are taken in order of receiver, and then of line.
+- A receiver with unread output is waited for beyond `--wait`, but only while its times keep rising.
+  One that's stuck repeating itself is treated as quiet.
 - The same content from the same receiver is a new message. If a transmitter stands still, a repeat
   may be taken for a copy of one that this receiver missed in the last ten seconds.
 - A latitude of exactly 87 degrees has zone number 2. The date line is printed as -180.

@@ -13,7 +13,10 @@ data Source {
   // The time of its last message, and not its highest, so that one wrong time has no lasting
   // effect.
   reached: Time = 0,
-  // False once a round of reading has found no message from it.
+  // What `reached` was when this round of reading began.
+  round_began_at: Time = 0,
+  // False once a round of reading has brought it no further. A decoder that's stuck in a loop
+  // always has more to read, and would otherwise be waited for forever.
   may_have_more: Bool = false,
 }
 
@@ -52,13 +55,15 @@ pub fn Merge.is_too_far_ahead(self, time: Time, wall_clock: Moment) -> Bool {
 pub fn Merge.start_round(edit self, receiver: Size) -> Bool {
   edit source = @sources.get(receiver) else return false
   is_ahead = @held.size >= max_held and @held.peek() is some(first) and source.reached > first.time
+  source.round_began_at = source.reached
   source.may_have_more = is_ahead
   not is_ahead
 }
 
 pub fn Merge.add(edit self, take heard: Message, now: MonotonicTime) {
   edit source = @sources.get(heard.origin.receiver) else panic("a stream that has ended is silent")
-  source = Source { reached: heard.time, may_have_more: true }
+  source.reached = heard.time
+  source.may_have_more = heard.time > source.round_began_at
 
   is_covered = @deadlines.last() is some(last) and last.time >= heard.time
   if not is_covered {

@@ -51,6 +51,19 @@ test "a receiver that's still catching up is waited for" {
   expect merge.round(start + 1m, [heard(2, 1), heard(2, 2)]) == [heard(2, 1)]
 }
 
+test "a receiver that's stuck in a loop isn't taken to be catching up" {
+  // Each round reads the next `per_round` lines of a loop that has `length` different times.
+  (length, per_round) = (each(1, 2, 3), each(1, 2, 3))
+  var merge = Merge.new(2, 2s), start = Clock.monotonic(), released = List<Message>()
+  expect merge.round(start, [heard(1, 50)]) == []
+  for round in 0..=length {
+    lines = List.filled_by(per_round, at => heard(2, 1 + (round * per_round + at) % length))
+    released.append(merge.round(start + 2s, lines))
+  }
+
+  expect released.has(heard(1, 50))
+}
+
 test "one time that's far ahead of its neighbors stays behind them" {
   var merge = Merge.new(1, 2s), start = Clock.monotonic()
   expect merge.round(start, [heard(1, 5), heard(1, 9000)]) == [heard(1, 5)]
