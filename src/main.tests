@@ -88,6 +88,25 @@ test "a copy that misses the wait is late, and a longer wait lets it in" {
   })
 }
 
+test "a receiver that's far ahead is left unread until the other catches up, and loses nothing" {
+  set_time_limit(120s)
+
+  // The bad line is logged as soon as it's read, and is well past the 50,000 that may be held.
+  var backlog = ""
+  for second in 1..=60_000 {
+    backlog.add("a {if second % 2 == 0 { even } else { odd }} {second}\n")
+  }
+
+  on_machine(() => {
+    decoder("north", [:stdout(backlog), :stdout("nonsense\n"), :sleep(1h)])
+    decoder("south", [:sleep(1m)])
+    process = start_command("--wait 10m north south")
+    expect process.wait_for_exit(59s) is none and process.stderr() == ""
+    expect process.wait_for_exit(2h) == 0 and process.stderr().contains(`from="1:60001"`)
+    expect process.stdout().count("\n") == 59_999
+  })
+}
+
 test "the others carry on when a decoder fails" {
   on_machine(() => {
     decoder("north", [:stdout("a {odd} 1\n")], code: 7)
