@@ -14,6 +14,8 @@
   have been used is rejected as late, so the message counts at the earliest time that came in time.
 - **Is "within ten seconds" inclusive, and by which clock?** We say that it is, and use the receive
   times that the decoders print.
+- **How long may a line be?** SPEC.md gives no limit, but without one a decoder that never ends its
+  line takes all the memory, and breaks rule 7. We allow 1 MiB, and log a longer line without its text.
 
 ## Rules that must always hold
 1. A position only comes from an even and an odd message of one transmitter that were received

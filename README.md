@@ -33,6 +33,7 @@ lines with one id are that transmitter's track. The example prints:
 | `future_time` | Its time is ahead of this machine's clock by more than the wait |
 | `latitude_over_17_bits`, `longitude_over_17_bits` | The field is above 131071 |
 | `cut_off` | The decoder failed or was stopped partway through the line |
+| `too_long` | The line has more than 1 MiB, counting its line ending |
 | `not_utf8`, `not_five_words`, `bad_id`, `bad_flag`, `latitude_not_a_number`, `longitude_not_a_number`, `bad_time` | The line isn't in the format above |
 
 **`--wait DURATION`** is how long a message is held in case a quiet receiver heard an earlier one,

@@ -131,6 +131,23 @@ test "a line that a dying decoder didn't finish isn't used" {
   })
 }
 
+test "a line may have up to 1 MiB, and a longer one is logged and skipped" {
+  line = "a {odd} 1\n".pad_start(1 << 20)
+  on_machine(() => {
+    decoder("north", [:stdout("{line} {line}a {even} 2\nnonsense\n  {line.trim_suffix("\n")}")])
+    expect run_command("north") == CommandResult {
+      stdout: "2 a {place}\n",
+      stderr: """
+        warn: line rejected reason="too_long" from="1:2" text=""
+        warn: line rejected reason="not_five_words" from="1:4" text="nonsense"
+        info: decoder finished receiver=1
+        warn: line rejected reason="too_long" from="1:5" text=""
+
+        """,
+    }
+  })
+}
+
 test "a time in the future is rejected, and doesn't make what follows late" {
   on_machine(() => {
     now = Clock.now().seconds()

@@ -22,6 +22,7 @@ pub data Message { content: Content, time: Time, origin: Origin }
 // Why a line isn't a message.
 pub type Flaw =
   | cut_off
+  | too_long
   | not_utf8
   | not_five_words
   | bad_id

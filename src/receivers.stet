@@ -2,8 +2,7 @@
 // and the fuser.
 import children { Children }
 import exec
-import streams { LineReader }
-import system
+import streams { LineReader, LineTooLong }
 import tasks
 import ./fuser { Fuser }
 import ./merge { Merge }
@@ -13,6 +12,10 @@ import ./report
 
 // How long a decoder has to release its radio, between SIGTERM and SIGKILL.
 pub const grace = 2s
+
+// A decoder that never ends its line would otherwise use up the memory that every receiver needs.
+// A message takes about 50 bytes.
+const max_line_bytes = 1 << 20
 
 type Feed {
   decoders: Children<Size>,
@@ -51,7 +54,7 @@ fn Feed.start(edit self, receiver: Size, command: Str) {
     panic("each receiver has its own number")
   }
 
-  @readers[receiver] = LineReader.new(system.no_limit)
+  @readers[receiver] = LineReader.new(max_line_bytes)
 }
 
 fn Feed.follow(edit self) {
@@ -96,7 +99,7 @@ fn Feed.read_round(edit self) {
 fn Feed.close(edit self, receiver: Size, is_finished: Bool) {
   var reader = @readers.swap_remove(receiver) else panic("a stream only ends once")
   var no_bytes = List<u8>()
-  if next_line(edit reader, edit no_bytes, has_ended: true) {
+  if next_line(edit reader, edit no_bytes, receiver, has_ended: true) {
     origin = Origin { receiver, line: reader.number }
     if is_finished {
       admit(edit @merge, reader.line(), origin)
@@ -110,7 +113,7 @@ fn Feed.close(edit self, receiver: Size, is_finished: Bool) {
 
 fn Feed.read_lines(edit self, receiver: Size, take bytes: List<u8>) {
   edit reader = @readers.get(receiver) else panic("a stream that has ended is silent")
-  while next_line(edit reader, edit bytes, has_ended: false) {
+  while next_line(edit reader, edit bytes, receiver, has_ended: false) {
     admit(edit @merge, reader.line(), Origin { receiver, line: reader.number })
   }
 }
@@ -129,8 +132,19 @@ fn admit(edit merging: Merge, line: [u8], origin: Origin) {
   merging.add(heard, Clock.monotonic())
 }
 
-fn next_line(edit reader: LineReader, edit bytes: List<u8>, has_ended: Bool) -> Bool {
-  reader.next_from_buffer(edit bytes, has_ended) catch _ { panic("a line may be of any length") }
+// Moves to the next line that isn't too long. Returns false if there's none yet.
+fn next_line(
+  edit reader: LineReader,
+  edit bytes: List<u8>,
+  receiver: Size,
+  has_ended: Bool,
+) -> Bool {
+  loop {
+    return reader.next_from_buffer(edit bytes, has_ended) catch LineTooLong(long) {
+      report.log_bad_line([], Origin { receiver, line: long.number }, :too_long)
+      continue
+    }
+  }
 }
 
 fn Feed.publish_ready(edit self) {

@@ -21,6 +21,11 @@ status=0
 test $status = 3
 grep -q 'the output is incomplete' log
 
+# A line of 200 MB is skipped, and the same decoder's later lines are used.
+"$PROGRAM" 'head -c 200000000 /dev/zero; echo; cat north' > tracks 2> log
+test "$(cat tracks)" = '2.5 a 52.257202 3.919373'
+grep -q 'reason="too_long" from="1:1"' log
+
 # wait_for TEST...: waits up to twenty seconds for the test to pass.
 wait_for() {
   for _ in $(seq 200); do
