@@ -31,9 +31,41 @@ pub type Merge {
   // These rise in both fields, and the last covers every held message.
   deadlines: Deque<Deadline>,
 }
+  claim is_heap(@held.items(), comes_before)
+  claim every heard in @held.items() { @deadlines.last() is some(last) and heard.time <= last.time }
+  // No deadline outlives the messages that it's for, or it would cut a later one's wait short.
+  claim if @deadlines.first() is some(first) {
+    @held.size > 0 and @held.items()[0].time <= first.time
+  }
+
+pub spec fn Merge.waiting(self) -> [Message] { @held.items() }
+
+// The time of the receiver's last message, or none if its stream has ended.
+spec fn Merge.reached(self, receiver: Size) -> Time? { @sources.get(receiver)?.reached }
+
+pub spec fn Merge.is_open(self, receiver: Size) -> Bool { @reached(receiver) is not none }
+
+// Whether every receiver whose stream hasn't ended last printed a later time than this.
+spec fn Merge.are_all_past(self, time: Time) -> Bool {
+  every _, source in @sources { source.reached > time }
+}
+
+// Whether the wait has run out for this time, or for a later one.
+spec fn Merge.is_overdue(self, time: Time, now: MonotonicTime) -> Bool {
+  any deadline in @deadlines { deadline.time >= time and deadline.due <= now }
+}
+
+// Whether every receiver's stream has got as far in both.
+pub spec fn Merge.has_streams_of(self, other: Merge) -> Bool {
+  every receiver: Size { @reached(receiver) == other.reached(receiver) }
+}
 
 // The receivers are numbered from 1.
 pub fn Merge.new(receivers: Size, wait: Duration) -> Merge {
+  claim result.waiting().size == 0
+  claim every receiver: Size { result.is_open(receiver) == (1 <= receiver <= receivers) }
+  claim every _, source in result.sources { source.reached == 0 }
+
   var sources = Map<Size, Source>()
   for receiver in 1..=receivers { sources[receiver] = Source {} }
   Merge { wait, sources, held: Heap(), deadlines: Deque() }
@@ -53,6 +85,8 @@ pub fn Merge.is_too_far_ahead(self, time: Time, wall_clock: Moment) -> Bool {
 // Call this for each receiver before each round of reading. It returns false if that receiver
 // should be left unread in this round.
 pub fn Merge.start_round(edit self, receiver: Size) -> Bool {
+  claim @waiting() == (old self).waiting() and @has_streams_of(old self)
+
   edit source = @sources.get(receiver) else return false
   is_ahead = @held.size >= max_held and @held.peek() is some(first) and source.reached > first.time
   source.round_began_at = source.reached
@@ -61,6 +95,12 @@ pub fn Merge.start_round(edit self, receiver: Size) -> Bool {
 }
 
 pub fn Merge.add(edit self, take heard: Message, now: MonotonicTime) {
+  claim is_permutation(@waiting(), (old self).waiting() + [heard])
+  claim (old self).is_open(heard.origin.receiver) and @reached(heard.origin.receiver) == heard.time
+  claim every other: Size {
+    other == heard.origin.receiver or @reached(other) == (old self).reached(other)
+  }
+
   edit source = @sources.get(heard.origin.receiver) else panic("a stream that has ended is silent")
   source.reached = heard.time
   source.may_have_more = heard.time > source.round_began_at
@@ -74,13 +114,43 @@ pub fn Merge.add(edit self, take heard: Message, now: MonotonicTime) {
 }
 
 // Stops waiting for a receiver whose stream has ended.
-pub fn Merge.close(edit self, receiver: Size) { _ = @sources.swap_remove(receiver) }
+pub fn Merge.close(edit self, receiver: Size) {
+  claim @waiting() == (old self).waiting()
+  claim every other: Size {
+    @reached(other) == if other == receiver { none } else { (old self).reached(other) }
+  }
+
+  _ = @sources.swap_remove(receiver)
+}
 
 // Returns when the earliest held message will have waited long enough, or none if none is held.
 pub fn Merge.due(self) -> MonotonicTime? { @deadlines.first()?.due }
 
 // Returns the earliest held message, if it needn't wait any longer.
 pub fn Merge.next(edit self, now: MonotonicTime) -> Message? {
+  claim @has_streams_of(old self)
+
+  // No message is lost or repeated, and none overtakes an earlier one.
+  claim match result {
+    some(heard) => is_permutation(@waiting() + [heard], (old self).waiting())
+    none => @waiting() == (old self).waiting()
+  }
+
+  claim if result is some(heard) {
+    every other in @waiting() { heard.time <= other.time }
+  }
+
+  // It's only let go once no receiver can have an earlier copy, or the wait has run out.
+  claim if result is some(heard) {
+    (old self).are_all_past(heard.time) or (old self).is_overdue(heard.time, now)
+  }
+
+  // Nothing stays behind that every receiver is past, as they all are once their streams have
+  // ended.
+  claim if result is none {
+    every heard in @waiting() { not @are_all_past(heard.time) }
+  }
+
   time = try @held.peek()?.time
   is_overdue = now >= (@due() else panic("every held message has a deadline"))
 
@@ -92,15 +162,22 @@ pub fn Merge.next(edit self, now: MonotonicTime) -> Message? {
   if not can_go { return none }
 
   earliest = @held.pop(comes_before)
-  @drop_unneeded_deadlines()
+  drop_unneeded(edit @deadlines, @held.peek()?.time)
   earliest
 }
 
-fn Merge.drop_unneeded_deadlines(edit self) {
-  first_held = @held.peek()?.time else {
-    @deadlines.clear()
+// `first_held` is the time of the earliest message that's still held.
+fn drop_unneeded(edit deadlines: Deque<Deadline>, first_held: Time?) {
+  time = first_held else {
+    deadlines.clear()
     return
   }
 
-  while @deadlines.first() is some(first) and first.time < first_held { _ = @deadlines.pop_front() }
+  while deadlines.first() is some(first) and first.time < time {
+    invariant if (old deadlines).last() is some(last) and last.time >= time {
+      deadlines.last() == last
+    }
+
+    _ = deadlines.pop_front()
+  }
 }
