@@ -6,8 +6,8 @@ import streams { LineReader, LineTooLong }
 import tasks
 import ./fuser { Fuser }
 import ./merge { Merge }
-import ./message { Flaw, Origin }
-import ./outcome { Outcome }
+import ./message { Flaw, Message, Origin }
+import ./outcome { Outcome, is_settled }
 import ./report
 
 // How long a decoder has to release its radio, between SIGTERM and SIGKILL.
@@ -26,9 +26,43 @@ type Feed {
   has_failed_decoder: Bool = false,
 }
 
+spec fn was_parsed(heard: Message) -> Bool {
+  any message.parse(_, _) returned parsed { parsed == heard }
+}
+
+// Whether the calls so far have handed the report a position or a reason for the message.
+spec fn is_reported(heard: Message) -> Bool {
+  (any report.log_unused(logged, _) returned _ { logged == heard })
+    or (any report.publish(outcomes) returned _ { is_settled(heard, outcomes) })
+}
+
+// Whether the message is still on its way through the merge or the fuser.
+spec fn Feed.holds(self, heard: Message) -> Bool {
+  @merge.waiting().has(heard) or @fuser.owes(heard)
+}
+
+// Whether every message that was in `before`, or has been parsed since, is held or reported.
+spec fn Feed.accounts_for_all(self, before: Feed) -> Bool {
+  (every heard: Message {
+    if before.holds(heard) { @holds(heard) or is_reported(heard) }
+  }) and (every heard: Message { not was_parsed(heard) or @holds(heard) or is_reported(heard) })
+}
+
+// Whether the merge only waits for streams that are being read.
+spec fn Feed.reads_all(self) -> Bool {
+  every receiver: Size {
+    if @merge.is_open(receiver) { @readers.has(receiver) }
+  }
+}
+
 // Runs the shell commands until they've all ended, or the task is canceled. Returns false if any of
 // them failed, and fails if the tracks can't be written.
 pub fn run(commands: [Text], wait: Duration) -> Bool {
+  // No message vanishes, even after a signal.
+  claim if succeeds {
+    every heard: Message { not was_parsed(heard) or is_reported(heard) }
+  }
+
   var feed = Feed {
     decoders: Children<Size>.new(0),  // They're sent no input.
     readers: Map(),
@@ -36,7 +70,16 @@ pub fn run(commands: [Text], wait: Duration) -> Bool {
     fuser: Fuser.new(),
   }
 
-  for index, command in commands { feed.start(index + 1, command) }
+  for index, command in commands {
+    invariant every receiver: Size {
+      if feed.merge.is_open(receiver) {
+        feed.readers.has(receiver) or index < receiver <= commands.size
+      }
+    }
+
+    feed.start(index + 1, command)
+  }
+
   feed.follow() catch e {
     feed.decoders.stop_all()
     fail e
@@ -58,13 +101,31 @@ fn Feed.start(edit self, receiver: Size, command: Str) {
 }
 
 fn Feed.follow(edit self) {
+  proved require @reads_all()
+  claim if succeeds {
+    every heard: Message { not was_parsed(heard) or is_reported(heard) }
+  }
+
   while not @decoders.is_empty() and not tasks.is_canceled() {
+    invariant @reads_all()
+    invariant every heard: Message { not was_parsed(heard) or @holds(heard) or is_reported(heard) }
+
     @read_round()
     @publish_ready()
   }
 
   // After a signal, the messages that are still held get their positions or their reasons too.
-  for receiver in @readers.keys() { @close(receiver, is_finished: false) }
+  open = @readers.keys()
+  for at, receiver in open {
+    invariant every other: Size {
+      if @merge.is_open(other) { open[at..].has(other) }
+    }
+
+    invariant every heard: Message { not was_parsed(heard) or @holds(heard) or is_reported(heard) }
+
+    @close(receiver, is_finished: false)
+  }
+
   @publish_ready()
 
   var outcomes = List<Outcome>()
@@ -74,13 +135,21 @@ fn Feed.follow(edit self) {
 
 // Waits until a decoder has news or a held message is due.
 fn Feed.read_round(edit self) {
+  claim @accounts_for_all(old self)
+  claim if (old self).reads_all() { @reads_all() }
+
   for receiver in @readers.keys() {
+    invariant @merge.waiting() == (old @merge).waiting() and @merge.has_streams_of(old @merge)
+
     @decoders.pause(receiver, :output, not @merge.start_round(receiver))
   }
 
   time_left = if @merge.due() is some(due) { max(due - Clock.monotonic(), 0s) } else { forever }
   tasks.limit_waits(time_left, () => @decoders.wait())
   while @decoders.next() is some(event) {
+    invariant @accounts_for_all(old self)
+    invariant if (old self).reads_all() { @reads_all() }
+
     match take event {
       :output(receiver, bytes) => @read_lines(receiver, bytes)
       :exited(receiver, result) => {
@@ -97,6 +166,13 @@ fn Feed.read_round(edit self) {
 // The last line may have no line ending. Unless the decoder finished, it may then have lost some
 // digits of its time, and still look like a message.
 fn Feed.close(edit self, receiver: Size, is_finished: Bool) {
+  claim @accounts_for_all(old self)
+  claim every other: Size {
+    @merge.is_open(other) == (other != receiver and (old @merge).is_open(other))
+  }
+
+  claim if (old self).reads_all() { @reads_all() }
+
   var reader = @readers.swap_remove(receiver) else panic("a stream only ends once")
   var no_bytes = List<u8>()
   if next_line(edit reader, edit no_bytes, receiver, has_ended: true) {
@@ -112,14 +188,32 @@ fn Feed.close(edit self, receiver: Size, is_finished: Bool) {
 }
 
 fn Feed.read_lines(edit self, receiver: Size, take bytes: List<u8>) {
+  claim @accounts_for_all(old self)
+  claim if (old self).reads_all() { @reads_all() }
+
   edit reader = @readers.get(receiver) else panic("a stream that has ended is silent")
   while next_line(edit reader, edit bytes, receiver, has_ended: false) {
+    invariant every heard in (old @merge).waiting() { @merge.waiting().has(heard) }
+    invariant every heard: Message {
+      not was_parsed(heard) or @merge.waiting().has(heard) or is_reported(heard)
+    }
+
+    invariant every other: Size { @merge.is_open(other) == (old @merge).is_open(other) }
+
     admit(edit @merge, reader.line(), Origin { receiver, line: reader.number })
   }
 }
 
 // Adds a line's message to the merge, or logs why it can't be used.
 fn admit(edit merging: Merge, line: [u8], origin: Origin) {
+  claim line.trim().is_empty() or message.parse returned _ or report.log_bad_line called
+  claim every heard: Message {
+    not was_parsed(heard) or merging.waiting().has(heard) or is_reported(heard)
+  }
+
+  claim every heard in (old merging).waiting() { merging.waiting().has(heard) }
+  claim every receiver: Size { merging.is_open(receiver) == (old merging).is_open(receiver) }
+
   if line.trim().is_empty() { return }
   heard = message.parse(line, origin) catch Flaw(flaw) {
     return report.log_bad_line(line, origin, flaw)
@@ -148,8 +242,20 @@ fn next_line(
 }
 
 fn Feed.publish_ready(edit self) {
+  claim if succeeds { @accounts_for_all(old self) }
+  claim @merge.has_streams_of(old @merge)
+  claim if every receiver: Size { not @merge.is_open(receiver) } { @merge.waiting().size == 0 }
+
   var outcomes = List<Outcome>()
   now = Clock.monotonic()
-  while @merge.next(now) is some(heard) { @fuser.add(heard, edit outcomes) }
+  while @merge.next(now) is some(heard) {
+    invariant @merge.has_streams_of(old @merge)
+    invariant every held: Message {
+      if (old self).holds(held) { @holds(held) or is_settled(held, outcomes) }
+    }
+
+    @fuser.add(heard, edit outcomes)
+  }
+
   report.publish(outcomes)
 }
