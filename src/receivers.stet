@@ -63,6 +63,9 @@ pub fn run(commands: [Text], wait: Duration) -> Bool {
     every heard: Message { not was_parsed(heard) or is_reported(heard) }
   }
 
+  // Tracks only come from decoded pairs.
+  claim never uses Stdout except [report.publish]
+
   var feed = Feed {
     decoders: Children<Size>.new(0),  // They're sent no input.
     readers: Map(),

@@ -17,6 +17,8 @@ fn track_line(found: Fix) -> Text {
 }
 
 pub fn log_bad_line(line: [u8], origin: Origin, flaw: Flaw) {
+  claim logging.warn called
+
   logging.warn("line rejected", [
     ("reason", "{flaw.name}"),
     ("from", "{label(origin)}"),
@@ -48,13 +50,27 @@ fn rejection(reason: Str, heard: Message) -> List<(LogLine, LogLine)> {
 }
 
 pub fn log_unused(heard: Message, why: Reason) {
+  claim logging.warn.calls.size == 1
+
   logging.warn("message rejected", rejection(why.name, heard))
 }
 
 pub fn publish(outcomes: [Outcome]) {
+  // Each position is printed once, in order, and every other outcome gets a line in the log.
+  claim if succeeds {
+    io.printed() == outcomes.flat_map(fate => if fate is :decoded(found) {
+      track_line(found).bytes
+    } else {
+      []
+    })
+  }
+
+  claim logging.warn.calls.size + logging.info.calls.size
+    == outcomes.count(fate => fate is not :decoded(_))
+
   var tracks = ""
-  for result in outcomes {
-    match result {
+  for fate in outcomes {
+    match fate {
       :decoded(found) => tracks.add(track_line(found))
       :refused(older, newer, why) => {
         var fields = rejection(why.name, newer)
