@@ -60,6 +60,53 @@ test "the earliest copy counts, whichever decoder prints first" {
   })
 }
 
+// When each of three receivers heard a message, in milliseconds after it was sent, if it did.
+type Lag = Int where 0 <= it < 400
+data Broadcast { lags: (Lag?, Lag?, Lag?), waits: (Lag, Lag, Lag) }
+type Broadcasts = List<Broadcast> where it.size <= 12
+
+fn time_text(ms: Int) -> Text {
+  "{ms / 1000}.{(ms % 1000).zero_pad(3)}".without_trailing_zeros()
+}
+
+test "three decoders at once give each position once, at its earliest time, whatever their delays" (
+  broadcasts: Broadcasts,
+) {
+  // The transmitter alternates its flag each half second. Its longitude field counts its messages,
+  // so that no two are the same.
+  var steps = List.filled(3, List<ScriptStep>()), counted = List<(Int, Int)>(), copies = 0
+  for number, broadcast in broadcasts {
+    fields = if number % 2 == 0 { "even 93000" } else { "odd 74158" }
+    lags = [broadcast.lags.0, broadcast.lags.1, broadcast.lags.2]
+    waits = [broadcast.waits.0, broadcast.waits.1, broadcast.waits.2]
+    var times = List<Int>()
+    for receiver in 0..3 {
+      lag = lags[receiver] else continue
+      time = 1000 + number * 500 + lag
+      times.push(time)
+      steps[receiver].push(:sleep(waits[receiver] * 1ms))
+      steps[receiver].push(:stdout("a {fields} {number} {time_text(time)}\n"))
+    }
+
+    counted.push((number % 2, times.min() else continue))
+    copies += times.size - 1
+  }
+
+  // All of it happens within ten seconds, so a message pairs if the other flag has been heard.
+  var expected = List<Text>()
+  for at, (flag, time) in counted {
+    if counted[..at].any(earlier => earlier.0 != flag) { expected.push(time_text(time)) }
+  }
+
+  on_machine(() => {
+    for receiver, script in steps { decoder("receiver{receiver}", script) }
+    result = run_command("--wait 10s receiver0 receiver1 receiver2")
+    expect result.exit_code == 0 and not result.stderr.contains("late")
+    expect result.stdout.lines().map(line => copy line.cut(' ').0) == expected
+    expect result.stderr.count(`reason="duplicate"`) == copies
+  })
+}
+
 test "lines may arrive in pieces, from several decoders at once" {
   on_machine(() => {
     decoder("north", [:stdout("a odd 741"), :sleep(200ms), :stdout("58 50194 1\n")])
@@ -168,13 +215,19 @@ test "a clock that's ahead by less than the wait is accepted" {
 }
 
 test "a signal uses what's held, gives reasons for the rest, and stops the decoders" {
+  number = each(1, 2, 15)
   on_machine(() => {
     decoder("north", [:stdout("a {odd} 1\na {even} 2\nb {odd} 3\nb {even} 4"), :sleep(1h)])
     decoder("south", [:sleep(1h)])
     process = start_command("north south")
     expect process.wait_for_exit(1s) is none and process.stdout() == ""
-    process.signal(:term)
-    expect process.wait_for_exit(1s) == 143 and process.stdout() == "2 a {place}\n"
+    process.signal(match number {
+      1 => :hup
+      2 => :int
+      else => :term
+    })
+
+    expect process.wait_for_exit(1s) == 128 + number and process.stdout() == "2 a {place}\n"
     expect process.stderr().contains(`reason="no_partner" from="1:3"`)
     expect process.stderr().contains(`reason="cut_off" from="1:4"`)
 

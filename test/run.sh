@@ -16,6 +16,14 @@ test "$(cat tracks)" = '2.5 a 52.257202 3.919373'
 grep -q 'missing.*not found' log
 grep -q 'decoder failed receiver=1' log
 
+# So is one that's killed partway through a line.
+status=0
+"$PROGRAM" --wait 1m 'printf "a even 93000 51372 2"; kill -KILL $$' 'cat north' > tracks 2> log || status=$?
+test $status = 1
+test "$(cat tracks)" = '2.5 a 52.257202 3.919373'
+grep -q 'decoder failed receiver=1 reason="killed by signal 9"' log
+grep -q 'reason="cut_off" from="1:1"' log
+
 status=0
 "$PROGRAM" 'cat north' > /dev/full 2> log || status=$?
 test $status = 3
