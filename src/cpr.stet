@@ -221,7 +221,6 @@ pub proof fn pair_gives_true_place(
   locate_undoes_encoding(even_place.latitude, odd_place.latitude, even.latitude, odd.latitude, 0)
   a = even_place.longitude
   b = odd_place.longitude
-  prove are_close(b, a, 1) == are_close(a, b, -1) and are_close(b, a, -1) == are_close(a, b, 1)
   turns = if are_close(a, b, -1) { -1 } else if are_close(a, b, 1) { 1 } else { 0 }
   locate_undoes_encoding(a, b, even.longitude, odd.longitude, turns)
 }

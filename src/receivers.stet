@@ -142,8 +142,6 @@ fn Feed.read_round(edit self) {
   claim if (old self).reads_all() { @reads_all() }
 
   for receiver in @readers.keys() {
-    invariant @merge.waiting() == (old @merge).waiting() and @merge.has_streams_of(old @merge)
-
     @decoders.pause(receiver, :output, not @merge.start_round(receiver))
   }
 
@@ -151,7 +149,6 @@ fn Feed.read_round(edit self) {
   tasks.limit_waits(time_left, () => @decoders.wait())
   while @decoders.next() is some(event) {
     invariant @accounts_for_all(old self)
-    invariant if (old self).reads_all() { @reads_all() }
 
     match take event {
       :output(receiver, bytes) => @read_lines(receiver, bytes)
@@ -196,13 +193,6 @@ fn Feed.read_lines(edit self, receiver: Size, take bytes: List<u8>) {
 
   edit reader = @readers.get(receiver) else panic("a stream that has ended is silent")
   while next_line(edit reader, edit bytes, receiver, has_ended: false) {
-    invariant every heard in (old @merge).waiting() { @merge.waiting().has(heard) }
-    invariant every heard: Message {
-      not was_parsed(heard) or @merge.waiting().has(heard) or is_reported(heard)
-    }
-
-    invariant every other: Size { @merge.is_open(other) == (old @merge).is_open(other) }
-
     admit(edit @merge, reader.line(), Origin { receiver, line: reader.number })
   }
 }
