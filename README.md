@@ -44,23 +44,52 @@ It runs until every decoder has ended, or until Ctrl-C. It exits with 0, with 1 
 with 2 for a wrong command line, or with 3 if the tracks couldn't be written.
 
 ## What's proved
-- Every decoded position comes from an even and an odd message of one transmitter, received within
-  ten seconds of each other, that give the same zone number. The table of zone numbers is only
-  tested, against the standard's formula.
-- A pair's fields decode exactly when they give the same zone number and neither is beyond a pole.
-- An accepted field is the whole number that the line had, and fits in 17 bits. That good lines are
-  accepted is only tested.
+`stet prove` checks all of these, so the gate does too. Parsing and decoding are proved never to
+crash. The other proofs are about runs that don't.
+
+**Fields and positions**
+- An accepted field is the whole number that the line had, and fits in 17 bits. No line can crash the
+  parser. That good lines are accepted, with the right id, flag and time, is only tested.
+- Every position comes from an even and an odd message of one transmitter, received within ten
+  seconds of each other, that give the same zone number. The table of zone numbers is only tested,
+  against the standard's formula.
+- Such a pair gives a position unless one of its latitudes is beyond a pole.
 - A decoded latitude is from -90 to 90, and a longitude from -180 to 180. No pair of messages can
-  make decoding break that or crash, and no line can crash the parser. `stet prove` checks this, so
-  the gate does too.
-- The arithmetic recovers the very coordinate that was encoded, and rounds it to the nearest
-  millionth of a degree, provided that the transmitter moved less than about 5 km between the halves.
-  CPR can't detect a larger move or a corrupted field, which may give a wrong position.
+  make decoding break that or crash.
+- A position is the very coordinate that the transmitter encoded in the newer half, to the nearest
+  millionth of a degree, provided that it moved less than about 5 km between the halves. CPR can't
+  detect a larger move or a corrupted field, which may give a wrong position.
+
+**Counting once, at the earliest time**
+- The merge lets the earliest message that it holds go first, and only once every running decoder has
+  printed a later time, or a wait has run out. How long that wait lasts is only tested.
+- A message from before one that's been used is rejected as `late`, and changes nothing. So "earliest"
+  means the earliest copy that came in time.
+- Any other message that leaves the merge is dropped as a `duplicate` exactly when the same content
+  counted in the ten seconds before, and its receiver hasn't reported that transmission yet. The time
+  that's given as `earliest` is that of the copy that counted. Only a copy that counted is ever half
+  of a position.
+- A message that counts pairs with the latest one of the other flag, if that's within ten seconds,
+  and is the newer half of at most one position.
+
+**No message vanishes**
+- By the end of a run, even after a signal, every message that was parsed has been handed to the report
+  as half of a position or with a reason. That holds unless the tracks couldn't be written.
+- The report prints each position once, in the order it's given them, and logs one line for each
+  reason. Nothing else writes to standard output while the decoders run.
+- The proof starts at a whole line, which is parsed or logged unless it's blank, and ends before the
+  wording of what's printed.
 
 ## What's only tested
-- Counting each message once at its earliest time, choosing its partner, and giving a reason for each
-  unused one. These are compared with a slow model, on generated traffic.
-- The merge's order and waits, the decoder processes, signals, and the text that's printed. These run
-  on a simulated machine, and with real processes in test/run.sh.
+- Which reason an unpaired message or a refused pair gets. Duplicates, partners and the reasons for
+  unpaired messages are compared with a slow model on generated traffic, with times down to a nanosecond.
+- Reading the decoders and cutting their output into lines, the merge's waits, signals, exit codes and
+  the text that's printed. These run on a simulated machine, where three decoders also print with
+  generated delays, and with real processes in test/run.sh.
+- That a receiver which is quiet, prints nonsense, repeats itself in a loop or dies doesn't stop the
+  others.
+- That a receiver which is far ahead is left unread once 50,000 messages are held, and that a line of
+  over 1 MiB is skipped. Memory has no fixed limit: a decoder that floods one receive time has all that
+  it prints kept, until a message with a later time is used.
 - The whole program, on 500 moving transmitters and three receivers, in test/traffic.py. An hour of
   that traffic is five million messages, which took 10 seconds and 13 MB.
