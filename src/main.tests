@@ -154,6 +154,21 @@ test "a receiver that's far ahead is left unread until the other catches up, and
   })
 }
 
+test "a decoder that floods one receive time is left unread, and the others aren't" {
+  set_time_limit(120s)
+
+  // A bad line is logged as soon as it's read, so the log shows how far each decoder has been read.
+  on_machine(() => {
+    decoder("north", [:stdout("x {odd} 1\n".repeat(60_000)), :stdout("nonsense\n"), :sleep(1h)])
+    decoder("south", [:sleep(1s), :stdout("a {odd} 2\n"), :sleep(1s), :stdout("?\n"), :sleep(1h)])
+    decoder("quiet", [:sleep(1h)])
+    process = start_command("--wait 10m north south quiet")
+    expect process.wait_for_exit(1m) is none
+    expect process.stderr()
+      == `warn: line rejected reason="not_five_words" from="2:2" text="?"` + "\n"
+  })
+}
+
 test "the others carry on when a decoder fails" {
   on_machine(() => {
     decoder("north", [:stdout("a {odd} 1\n")], code: 7)
