@@ -5,9 +5,7 @@
 // nothing, so the merge stops waiting for it after a while.
 import ./message { Message, Time }
 
-// Once this many messages are held, the receivers that are ahead aren't read until the rest catch
-// up. That bounds the memory, and rejects nothing.
-const max_held = 50_000
+type Limit = Size where it >= 1
 
 data Source {
   // The time of its last message, and not its highest, so that one wrong time has no lasting
@@ -25,6 +23,9 @@ data Deadline { time: Time, due: MonotonicTime }
 
 pub type Merge {
   wait: Duration,
+  // Once this many messages are held, the receivers that are ahead aren't read until the rest catch
+  // up. That bounds the memory, and rejects nothing.
+  max_held: Limit,
   // The receivers whose streams haven't ended.
   sources: Map<Size, Source>,
   held: Heap<Message>,
@@ -45,6 +46,14 @@ spec fn Merge.reached(self, receiver: Size) -> Time? { @sources.get(receiver)?.r
 
 pub spec fn Merge.is_open(self, receiver: Size) -> Bool { @reached(receiver) is not none }
 
+spec fn count_from(receiver: Size, messages: [Message]) -> Int {
+  messages.count(heard => heard.origin.receiver == receiver)
+}
+
+spec fn Merge.has_room_for(self, receiver: Size) -> Bool {
+  count_from(receiver, @waiting()) < @max_held
+}
+
 // Whether every receiver whose stream hasn't ended last printed a later time than this.
 spec fn Merge.are_all_past(self, time: Time) -> Bool {
   every _, source in @sources { source.reached > time }
@@ -61,14 +70,14 @@ pub spec fn Merge.has_streams_of(self, other: Merge) -> Bool {
 }
 
 // The receivers are numbered from 1.
-pub fn Merge.new(receivers: Size, wait: Duration) -> Merge {
+pub fn Merge.new(receivers: Size, wait: Duration, max_held: Limit = 50_000) -> Merge {
   claim result.waiting().size == 0
   claim every receiver: Size { result.is_open(receiver) == (1 <= receiver <= receivers) }
   claim every _, source in result.sources { source.reached == 0 }
 
   var sources = Map<Size, Source>()
   for receiver in 1..=receivers { sources[receiver] = Source {} }
-  Merge { wait, sources, held: Heap(), deadlines: Deque() }
+  Merge { wait, max_held, sources, held: Heap(), deadlines: Deque() }
 }
 
 // Ties go by origin, so that the order doesn't depend on which decoder ran first.
@@ -87,8 +96,11 @@ pub fn Merge.is_too_far_ahead(self, time: Time, wall_clock: Moment) -> Bool {
 pub fn Merge.start_round(edit self, receiver: Size) -> Bool {
   claim @waiting() == (old self).waiting() and @has_streams_of(old self)
 
+  // No receiver can fill the memory, or keep another from being read, whatever its times are.
+  claim result == (@is_open(receiver) and @has_room_for(receiver))
+
   edit source = @sources.get(receiver) else return false
-  is_ahead = @held.size >= max_held and @held.peek() is some(first) and source.reached > first.time
+  is_ahead = @held.size >= @max_held and @held.peek() is some(first) and source.reached > first.time
   source.round_began_at = source.reached
   source.may_have_more = is_ahead
   not is_ahead

@@ -72,7 +72,7 @@ test "one time that's far ahead of its neighbors stays behind them" {
 
 test "receivers that are far ahead are left unread, and aren't taken to be quiet" {
   var merge = Merge.new(3, 2s), start = Clock.monotonic()
-  backlog = List.filled_by(max_held, index => heard(1, index + 1))
+  backlog = List.filled_by(merge.max_held, index => heard(1, index + 1))
   expect merge.round(start, backlog + [heard(2, 10)]) == []
   expect not merge.start_round(1) and not merge.start_round(2) and merge.start_round(3)
   expect merge.round(start + 2s).size == 9
