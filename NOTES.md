@@ -37,7 +37,9 @@
 - A rejected pair's log line is the reason for both of its halves. Either may still be used in a
   later pair.
 - `no_partner` is logged once a message from more than ten seconds later is used, or at the end.
-- Messages with the same receive time are taken in order of receiver, and then of line.
+- Messages with the same receive time are taken in order of receiver, and then of line, as long as no
+  receiver has 50,000 of them.
+- A receiver with 50,000 messages held is neither read nor waited for, until some have been used.
 - A receiver with unread output is waited for beyond `--wait`, but only while its times keep rising.
   One that's stuck repeating itself is treated as quiet.
 - The same content from the same receiver is a new message. If a transmitter stands still, a repeat

@@ -62,7 +62,10 @@ crash. The other proofs are about runs that don't.
 
 **Counting once, at the earliest time**
 - The merge lets the earliest message that it holds go first, and only once every running decoder has
-  printed a later time, or a wait has run out. How long that wait lasts is only tested.
+  printed a later time or has 50,000 messages held, or a wait has run out. How long that wait lasts,
+  and the number 50,000, are only tested.
+- The merge asks for a decoder to be read exactly while it has fewer than that held, whatever times it
+  or the others print.
 - A message from before one that's been used is rejected as `late`, and changes nothing. So "earliest"
   means the earliest copy that came in time.
 - Any other message that leaves the merge is dropped as a `duplicate` exactly when the same content
@@ -88,8 +91,7 @@ crash. The other proofs are about runs that don't.
   generated delays, and with real processes in test/run.sh.
 - That a receiver which is quiet, prints nonsense, repeats itself in a loop or dies doesn't stop the
   others.
-- That a receiver which is far ahead is left unread once 50,000 messages are held, and that a line of
-  over 1 MiB is skipped. Memory has no fixed limit: a decoder that floods one receive time has all that
-  it prints kept, until a message with a later time is used.
+- That a decoder is left unread when the merge asks, and that a line of over 1 MiB is skipped. Memory
+  has no fixed limit: each message that counts is kept until one from ten seconds later is used.
 - The whole program, on 500 moving transmitters and three receivers, in test/traffic.py. An hour of
   that traffic is five million messages, which took 10 seconds and 13 MB.

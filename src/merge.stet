@@ -16,6 +16,8 @@ data Source {
   // False once a round of reading has brought it no further. A decoder that's stuck in a loop
   // always has more to read, and would otherwise be waited for forever.
   may_have_more: Bool = false,
+  // How many of the held messages are its own.
+  held: Size = 0,
 }
 
 // When to stop waiting for messages from before `time`.
@@ -23,8 +25,8 @@ data Deadline { time: Time, due: MonotonicTime }
 
 pub type Merge {
   wait: Duration,
-  // Once this many messages are held, the receivers that are ahead aren't read until the rest catch
-  // up. That bounds the memory, and rejects nothing.
+  // A receiver with this many messages held is neither read nor waited for, until some have gone.
+  // That bounds what's held, and rejects nothing.
   max_held: Limit,
   // The receivers whose streams haven't ended.
   sources: Map<Size, Source>,
@@ -33,6 +35,7 @@ pub type Merge {
   deadlines: Deque<Deadline>,
 }
   claim is_heap(@held.items(), comes_before)
+  claim every receiver, source in @sources { source.held == count_from(receiver, @held.items()) }
   claim every heard in @held.items() { @deadlines.last() is some(last) and heard.time <= last.time }
   // No deadline outlives the messages that it's for, or it would cut a later one's wait short.
   claim if @deadlines.first() is some(first) {
@@ -54,9 +57,11 @@ spec fn Merge.has_room_for(self, receiver: Size) -> Bool {
   count_from(receiver, @waiting()) < @max_held
 }
 
-// Whether every receiver whose stream hasn't ended last printed a later time than this.
+// Whether every receiver whose stream hasn't ended last printed a later time than this, or has its
+// fill of messages waiting. Either way, if it prints in order, it has nothing from before the
+// earliest of those that are waiting.
 spec fn Merge.are_all_past(self, time: Time) -> Bool {
-  every _, source in @sources { source.reached > time }
+  every receiver, source in @sources { source.reached > time or not @has_room_for(receiver) }
 }
 
 // Whether the wait has run out for this time, or for a later one.
@@ -100,10 +105,10 @@ pub fn Merge.start_round(edit self, receiver: Size) -> Bool {
   claim result == (@is_open(receiver) and @has_room_for(receiver))
 
   edit source = @sources.get(receiver) else return false
-  is_ahead = @held.size >= @max_held and @held.peek() is some(first) and source.reached > first.time
+  is_full = source.held >= @max_held
   source.round_began_at = source.reached
-  source.may_have_more = is_ahead
-  not is_ahead
+  source.may_have_more = is_full
+  not is_full
 }
 
 pub fn Merge.add(edit self, take heard: Message, now: MonotonicTime) {
@@ -115,6 +120,7 @@ pub fn Merge.add(edit self, take heard: Message, now: MonotonicTime) {
 
   edit source = @sources.get(heard.origin.receiver) else panic("a stream that has ended is silent")
   source.reached = heard.time
+  source.held += 1
   source.may_have_more = heard.time > source.round_began_at
 
   is_covered = @deadlines.last() is some(last) and last.time >= heard.time
@@ -168,12 +174,13 @@ pub fn Merge.next(edit self, now: MonotonicTime) -> Message? {
 
   // A receiver whose output is only waiting to be read isn't quiet, however long that takes.
   can_go = @sources.all((_, source) => {
-    source.reached > time or (is_overdue and not source.may_have_more)
+    source.reached > time or source.held >= @max_held or (is_overdue and not source.may_have_more)
   })
 
   if not can_go { return none }
 
-  earliest = @held.pop(comes_before)
+  earliest = @held.pop(comes_before) else panic("it has just been looked at")
+  if edit @sources.get(earliest.origin.receiver) is some(source) { source.held -= 1 }
   drop_unneeded(edit @deadlines, @held.peek()?.time)
   earliest
 }

@@ -74,8 +74,9 @@ test "receivers that are far ahead are left unread, and aren't taken to be quiet
   var merge = Merge.new(3, 2s), start = Clock.monotonic()
   backlog = List.filled_by(merge.max_held, index => heard(1, index + 1))
   expect merge.round(start, backlog + [heard(2, 10)]) == []
-  expect not merge.start_round(1) and not merge.start_round(2) and merge.start_round(3)
-  expect merge.round(start + 2s).size == 9
+  expect not merge.start_round(1) and merge.start_round(2) and merge.start_round(3)
+  expect merge.round(start + 2s).size == 50_000
+  expect merge.round(start + 2s) == [heard(1, 50_000)]
 }
 
 type Receiver = Int where 1 <= it <= 3
@@ -106,6 +107,37 @@ test "streams that are each in order come out in order, however they interleave"
   for receiver in 1..=3 { merge.close(receiver) }
   released.append(merge.round(now))
   expect released == given.sorted_by(one => (one.time, one.origin.receiver, one.origin.line))
+}
+
+test "streams that keep filling the merge still come out in order of time, and never jam it" (
+  steps: (List<Small>, List<Small>, List<Small>),
+  limit: Small,
+  batch: Small,
+) {
+  var unread = List.filled(3, Deque<Message>()), given = List<Message>()
+  for at, gaps in [steps.0, steps.1, steps.2] {
+    var time = 0
+    for line, gap in gaps {
+      time += gap / 2
+      given.push(heard_at(at + 1, time, line))
+      unread[at].push_back(heard_at(at + 1, time, line))
+    }
+  }
+
+  // No wait ever runs out, so each round has to read something or end a stream.
+  var merge = Merge.new(3, forever, limit + 1), now = Clock.monotonic(), released = List<Message>()
+  for _ in 0..given.size + 3 {
+    for receiver in 1..=3 {
+      if not merge.start_round(receiver) { continue }
+      if unread[receiver - 1].is_empty() { merge.close(receiver) }
+      for _ in 0..=batch { merge.add(unread[receiver - 1].pop_front() else break, now) }
+    }
+
+    while merge.next(now) is some(first) { released.push(first) }
+  }
+
+  expect released.map(one => one.time).is_sorted()
+  expect released.sorted_by(one => (one.origin.receiver, one.origin.line)) == given
 }
 
 test "whatever the receive times, each message comes out once, by the end of its wait" (

@@ -44,9 +44,9 @@ wait_for() {
   exit 1
 }
 
-# Positions come out while one decoder is quiet and another floods the log, and SIGTERM gives the
-# decoders time to clean up.
-"$PROGRAM" --wait 200ms 'cat north; sleep 60' 'timeout 60 yes nonsense' \
+# Positions come out while one decoder is quiet, another floods the log and a third is stuck on one
+# message, and SIGTERM gives the decoders time to clean up.
+"$PROGRAM" --wait 200ms 'cat north; sleep 60' 'timeout 60 yes nonsense' 'timeout 60 yes x odd 0 0 1' \
   "trap 'sleep 0.2; touch stopped; exit' TERM; touch started; sleep 60 & wait" \
   > live 2> /dev/null &
 fuser=$!
