@@ -64,6 +64,13 @@ test "a receiver that's stuck in a loop isn't taken to be catching up" {
   expect released.has(heard(1, 50))
 }
 
+test "a receiver that pours out late messages isn't waited for, even if their times rise" {
+  var merge = Merge.new(2, 2s), start = Clock.monotonic()
+  expect merge.round(start, [heard(1, 50)]) == []
+  expect merge.round(start + 2s, [heard(1, 52)]) == [heard(1, 50)]
+  expect merge.round(start + 4s, [heard(2, 1), heard(2, 2)]).has(heard(1, 52))
+}
+
 test "one time that's far ahead of its neighbors stays behind them" {
   var merge = Merge.new(1, 2s), start = Clock.monotonic()
   expect merge.round(start, [heard(1, 5), heard(1, 9000)]) == [heard(1, 5)]
