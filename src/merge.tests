@@ -164,3 +164,19 @@ test "whatever the receive times, each message comes out once, by the end of its
     for earlier, at in arrived { expect released.has(earlier) or now - at < 2s }
   }
 }
+
+test "a receiver whose messages are all late delays the others no more than a quiet one" (
+  rounds: List<(Small, List<u8>)>,
+) {
+  var quiet = Merge.new(2, 2s), now = Clock.monotonic() + 2s
+  expect quiet.round(now - 2s, [heard(1, 256)]) + quiet.round(now) == [heard(1, 256)]
+
+  var noisy = copy quiet
+  for round, (pause, late_times) in rounds {
+    good = heard(1, 257 + round)
+    late = late_times.map(second => heard(2, second))
+    expect noisy.round(now, [good] + late).filter(one => one.origin.receiver == 1)
+      == quiet.round(now, [good])
+    now += pause * 1s
+  }
+}
