@@ -40,8 +40,8 @@
 - Messages with the same receive time are taken in order of receiver, and then of line, as long as no
   receiver has 50,000 of them.
 - A receiver with 50,000 messages held is neither read nor waited for, until some have been used.
-- A receiver with unread output is waited for beyond `--wait`, but only while its times keep rising.
-  One that's stuck repeating itself is treated as quiet.
+- A receiver with unread output is waited for beyond `--wait`, but only while its times keep rising
+  and aren't late. One that's stuck repeating itself is treated as quiet.
 - The same content from the same receiver is a new message. If a transmitter stands still, a repeat
   may be taken for a copy of one that this receiver missed in the last ten seconds.
 - A latitude of exactly 87 degrees has zone number 2. The date line is printed as -180.

@@ -89,8 +89,8 @@ crash. The other proofs are about runs that don't.
 - Reading the decoders and cutting their output into lines, the merge's waits, signals, exit codes and
   the text that's printed. These run on a simulated machine, where three decoders also print with
   generated delays, and with real processes in test/run.sh.
-- That a receiver which is quiet, prints nonsense, repeats itself in a loop or dies doesn't stop the
-  others.
+- That a receiver which is quiet, prints nonsense or late messages, repeats itself in a loop or dies
+  doesn't stop the others.
 - That a decoder is left unread when the merge asks, and that a line of over 1 MiB is skipped. Memory
   has no fixed limit: each message that counts is kept until one from ten seconds later is used.
 - The whole program, on 500 moving transmitters and three receivers, in test/traffic.py. An hour of

@@ -13,8 +13,9 @@ data Source {
   reached: Time = 0,
   // What `reached` was when this round of reading began.
   round_began_at: Time = 0,
-  // False once a round of reading has brought it no further. A decoder that's stuck in a loop
-  // always has more to read, and would otherwise be waited for forever.
+  // False once a round of reading has brought it no further, or only to a time that's late. A
+  // decoder that's stuck in a loop, or pours out old messages, always has more to read, and would
+  // otherwise be waited for forever.
   may_have_more: Bool = false,
   // How many of the held messages are its own.
   held: Size = 0,
@@ -33,6 +34,8 @@ pub type Merge {
   held: Heap<Message>,
   // These rise in both fields, and the last covers every held message.
   deadlines: Deque<Deadline>,
+  // The latest time that has come out. Anything earlier is late.
+  released: Time = 0,
 }
   claim is_heap(@held.items(), comes_before)
   claim every receiver, source in @sources { source.held == count_from(receiver, @held.items()) }
@@ -121,7 +124,7 @@ pub fn Merge.add(edit self, take heard: Message, now: MonotonicTime) {
   edit source = @sources.get(heard.origin.receiver) else panic("a stream that has ended is silent")
   source.reached = heard.time
   source.held += 1
-  source.may_have_more = heard.time > source.round_began_at
+  source.may_have_more = heard.time > source.round_began_at and heard.time >= @released
 
   is_covered = @deadlines.last() is some(last) and last.time >= heard.time
   if not is_covered {
@@ -181,6 +184,7 @@ pub fn Merge.next(edit self, now: MonotonicTime) -> Message? {
 
   earliest = @held.pop(comes_before) else panic("it has just been looked at")
   if edit @sources.get(earliest.origin.receiver) is some(source) { source.held -= 1 }
+  @released = max(@released, time)
   drop_unneeded(edit @deadlines, @held.peek()?.time)
   earliest
 }
