@@ -44,6 +44,19 @@ wait_for() {
   exit 1
 }
 
+# A copy that's printed in time still counts if the log's reader stalls for longer than the wait.
+# The nonsense is read along with north's messages, and its log lines are more than a pipe holds.
+{ cat north; echo 'b odd 0 0 3'; yes nonsense | head -n 3000; } > noisy
+"$PROGRAM" --wait 1s 'cat noisy' 'until test -e stalled; do sleep 0.1; done; cat south; touch printed' \
+  2>&1 > tracks | {
+  read -r _
+  touch stalled
+  wait_for test -e printed
+  sleep 1.1
+  cat > log
+}
+test "$(cat tracks)" = '2.25 a 52.257202 3.919373'
+
 # Positions come out while one decoder is quiet, another floods the log and a third is stuck on one
 # message, and SIGTERM gives the decoders time to clean up.
 "$PROGRAM" --wait 200ms 'cat north; sleep 60' 'timeout 60 yes nonsense' 'timeout 60 yes x odd 0 0 1' \
