@@ -113,8 +113,7 @@ fn Feed.follow(edit self) {
     invariant @reads_all()
     invariant every heard: Message { not was_parsed(heard) or @holds(heard) or is_reported(heard) }
 
-    @read_round()
-    @publish_ready()
+    @run_round()
   }
 
   // After a signal, the messages that are still held get their positions or their reasons too.
@@ -135,6 +134,23 @@ fn Feed.follow(edit self) {
   @fuser.finish(edit outcomes)
   report.publish(outcomes)
 }
+
+fn Feed.run_round(edit self) {
+  claim if succeeds { @accounts_for_all(old self) }
+  claim if (old self).reads_all() { @reads_all() }
+
+  // However long the program is held up, the merge is only given a time after which the decoders
+  // were polled. So a receiver is never taken to be quiet about what it had printed by then.
+  claim before Merge.next(_, now) {
+    not after read_clock() returned time { time < now or Children.wait never called }
+  }
+
+  @read_round()
+  @publish_ready()
+}
+
+// This has a name so that a claim can tell it from the readings that `Children.wait` takes.
+fn read_clock() -> MonotonicTime { Clock.monotonic() }
 
 // Waits until a decoder has news or a held message is due.
 fn Feed.read_round(edit self) {
@@ -240,7 +256,7 @@ fn Feed.publish_ready(edit self) {
   claim if every receiver: Size { not @merge.is_open(receiver) } { @merge.waiting().size == 0 }
 
   var outcomes = List<Outcome>()
-  now = Clock.monotonic()
+  now = read_clock()
   while @merge.next(now) is some(heard) {
     invariant @merge.has_streams_of(old @merge)
     invariant every held: Message {
