@@ -128,7 +128,7 @@ fn Feed.follow(edit self) {
     @close(receiver, is_finished: false)
   }
 
-  @publish_ready()
+  @publish_ready(Clock.monotonic())
 
   var outcomes = List<Outcome>()
   @fuser.finish(edit outcomes)
@@ -145,8 +145,9 @@ fn Feed.run_round(edit self) {
     not after read_clock() returned time { time < now or Children.wait never called }
   }
 
+  began = read_clock()
   @read_round()
-  @publish_ready()
+  @publish_ready(began)
 }
 
 // This has a name so that a claim can tell it from the readings that `Children.wait` takes.
@@ -250,13 +251,12 @@ fn next_line(
   }
 }
 
-fn Feed.publish_ready(edit self) {
+fn Feed.publish_ready(edit self, now: MonotonicTime) {
   claim if succeeds { @accounts_for_all(old self) }
   claim @merge.has_streams_of(old @merge)
   claim if every receiver: Size { not @merge.is_open(receiver) } { @merge.waiting().size == 0 }
 
   var outcomes = List<Outcome>()
-  now = read_clock()
   while @merge.next(now) is some(heard) {
     invariant @merge.has_streams_of(old @merge)
     invariant every held: Message {
