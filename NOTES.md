@@ -31,7 +31,8 @@
 - Ids are compared exactly, so `4ca2d6` and `4CA2D6` are different transmitters. An id may be any
   word without control characters.
 - Blank lines are skipped, but count in line numbers. A last line needs no line ending if its decoder
-  exits with 0.
+  exits with 0 and leaves nothing running. What it does leave running is killed, with a warning, and
+  that doesn't change the exit code.
 - Each message pairs with the latest one of the other flag, even if that has been paired before. The
   position and its time are the newer half's.
 - A rejected pair's log line is the reason for both of its halves. Either may still be used in a

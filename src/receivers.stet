@@ -170,10 +170,9 @@ fn Feed.read_round(edit self) {
     match take event {
       :output(receiver, bytes) => @read_lines(receiver, bytes)
       :exited(receiver, result) => {
-        report.log_exit(receiver, result.status)
-        is_finished = result.status is :exited(0)
-        if not is_finished { @has_failed_decoder = true }
-        @close(receiver, is_finished)
+        report.log_exit(receiver, result)
+        if result.status is not :exited(0) { @has_failed_decoder = true }
+        @close(receiver, is_finished: result.output_if_ok() is not none)
       }
       :error(_, _) | :writable(_) => panic("only a decoder's output is a pipe")
     }

@@ -26,9 +26,12 @@ pub fn log_bad_line(line: [u8], origin: Origin, flaw: Flaw) {
   ])
 }
 
-pub fn log_exit(receiver: Size, status: exec.ExitStatus) {
-  how: Text = match status {
-    :exited(0) => return logging.info("decoder finished", [("receiver", "{receiver}")])
+pub fn log_exit(receiver: Size, ended: exec.RunResult) {
+  how: Text = match ended.status {
+    :exited(0) if ended.complete =>
+      return logging.info("decoder finished", [("receiver", "{receiver}")])
+    :exited(0) =>
+      return logging.warn("decoder's background processes killed", [("receiver", "{receiver}")])
     :exited(code) => "exit code {code}"
     :killed(signal) => "killed by signal {signal}"
     :not_runnable => "the shell can't be run"
