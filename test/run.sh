@@ -84,3 +84,20 @@ wait $fuser || status=$?
 trap - EXIT
 test $status = 143
 test -e stopped
+
+# They get that time however the fuser ends, even while it's stuck on tracks that nobody reads.
+seq 20000 | sed 's/.*/a odd 74158 50194 &\na even 93000 51372 &/' > backlog
+mkfifo unread
+for signal in TERM KILL; do
+  rm started stopped
+  "$PROGRAM" --wait 0s 'until test -e started; do sleep 0.1; done; cat backlog' \
+    "trap 'sleep 0.2; touch stopped; exit' TERM; touch started; sleep 60 & wait" \
+    > unread 2> /dev/null &
+  fuser=$!
+  exec 3< unread
+  read -r _ <&3
+  kill -$signal $fuser
+  wait $fuser 2> /dev/null || true
+  wait_for test -e stopped
+  exec 3<&-
+done
