@@ -31,7 +31,7 @@
 - Ids are compared exactly, so `4ca2d6` and `4CA2D6` are different transmitters. An id may be any
   word without control characters.
 - Blank lines are skipped, but count in line numbers. A last line needs no line ending if its decoder
-  exits with 0 and leaves nothing running. What it does leave running is killed, with a warning, and
+  exits with 0 and leaves nothing running. What it does leave running is stopped, with a warning, and
   that doesn't change the exit code.
 - Each message pairs with the latest one of the other flag, even if that has been paired before. The
   position and its time are the newer half's.
@@ -49,5 +49,6 @@
 - A decoder that ends isn't restarted. Decoders get no input and can't prompt at the terminal, and
   what they print on standard error is passed through.
 - SIGINT, SIGTERM and SIGHUP use the messages that have been read, and end the program by that
-  signal. A closed output pipe ends it with 141. Either way, the decoders get SIGTERM, and SIGKILL two
-  seconds later.
+  signal. After four seconds or a second Ctrl-C, it ends without finishing that, and the last track
+  may then be cut short, with no line ending. A closed output pipe ends it with 141.
+- However the program ends, the decoders get SIGTERM, and SIGKILL two seconds later.

@@ -93,8 +93,16 @@ pub fn run(commands: [Text], wait: Duration) -> Bool {
 }
 
 fn Feed.start(edit self, receiver: Size, command: Str) {
-  // As a tree, every part of a pipeline is stopped along with its shell.
-  options = exec.Start { output: :pipe, error: :inherit, group: :tree(0s) }
+  // As a tree, every part of a pipeline is stopped along with its shell. It gets its grace period
+  // even if this program is killed before it can stop the decoders.
+  options = exec.Start {
+    output: :pipe,
+    error: :inherit,
+    group: :tree(0s),
+    parent_death_signal: :term,
+    ends_group: :after(grace),
+  }
+
   started = exec.start(exec.any_shell("/bin/sh", command), options)
   if not @decoders.add(receiver, started, stop: exec.StopOptions { grace }) {
     panic("each receiver has its own number")

@@ -31,7 +31,7 @@ pub fn log_exit(receiver: Size, ended: exec.RunResult) {
     :exited(0) if ended.complete =>
       return logging.info("decoder finished", [("receiver", "{receiver}")])
     :exited(0) =>
-      return logging.warn("decoder's background processes killed", [("receiver", "{receiver}")])
+      return logging.warn("decoder's background processes stopped", [("receiver", "{receiver}")])
     :exited(code) => "exit code {code}"
     :killed(signal) => "killed by signal {signal}"
     :not_runnable => "the shell can't be run"

@@ -30,7 +30,7 @@ grep -q 'reason="cut_off" from="1:1"' log
    until test -e begun; do sleep 0.1; done' 'cat north' > tracks 2> log
 test "$(cat tracks)" = '2.5 a 52.257202 3.919373'
 grep -q 'reason="cut_off" from="1:1"' log
-grep -q 'background processes killed receiver=1' log
+grep -q 'background processes stopped receiver=1' log
 
 # A pipeline that finishes needs no last line ending.
 "$PROGRAM" 'cat north | head -c -1' > tracks 2> log
