@@ -263,9 +263,21 @@ fn Feed.publish_ready(edit self, now: MonotonicTime) {
   claim @merge.has_streams_of(old @merge)
   claim if every receiver: Size { not @merge.is_open(receiver) } { @merge.waiting().size == 0 }
 
+  // The fuser is given just what leaves the merge, each message once and in that order, and its
+  // outcomes are reported once.
+  claim before Fuser.add(_, heard, _) {
+    last Merge.next returned some(released)
+      and released == heard
+      and Fuser.add.calls.size + 1 == Merge.next.calls.size
+  }
+
+  claim if succeeds { Fuser.add.calls.size + 1 == Merge.next.calls.size }
+  claim report.publish.calls.size == 1
+
   var outcomes = List<Outcome>()
   while @merge.next(now) is some(heard) {
     invariant @merge.has_streams_of(old @merge)
+    invariant Fuser.add.calls.size == Merge.next.calls.size
     invariant every held: Message {
       if (old self).holds(held) { @holds(held) or is_settled(held, outcomes) }
     }
