@@ -8,7 +8,10 @@
   The "latitude zone number" is then CPR's NL: the number of longitude zones at a latitude.
 - **When are two lines the same message?** Messages have no serial number, and a transmitter that
   stands still repeats itself. We call a line a copy if another receiver heard the same id, flag and
-  fields in the ten seconds before it, and this receiver hasn't reported that message yet.
+  fields in the ten seconds before it, and this receiver hasn't reported that message yet. So if a
+  receiver misses one such repeat, each of its later ones is matched with the one before. The repeats
+  then count at the other receiver's times, even where those are later, and one that only it heard may
+  be dropped. A window of about a second would mostly end that, but needs clocks that agree so well.
 - **How long do we wait for the earliest copy?** A live feed can't wait forever for a receiver that
   may have heard nothing. We wait two seconds by default. A copy that comes after later messages
   have been used is rejected as late, so the message counts at the earliest time that came in time.
@@ -16,6 +19,21 @@
   times that the decoders print.
 - **How long may a line be?** SPEC.md gives no limit, but without one a decoder that never ends its
   line takes all the memory, and breaks rule 7. We allow 1 MiB, and log a longer line without its text.
+- **Is there a limit on what one receiver may send?** We reject nothing for its volume, so memory has no
+  fixed limit. A decoder that floods one receive time takes about 100 MB a second until a later message
+  is used, and ids of 1 MiB take more. A cap on an id's length, and on a receiver's messages in ten
+  seconds of receive time, would close this gap in rule 7.
+- **How long may a receiver take to catch up?** One that has unread output, with rising times that aren't
+  late, is waited for without limit. So a huge recording that starts beside a live receiver holds the
+  feed until it's been read. A limit would keep rule 7, but would make the rest of the backlog late.
+- **Should a time that's ahead be believed?** We believe it unless it's ahead of this machine's clock by
+  more than the wait. So a receiver whose clock is fast by nearly the wait makes slower receivers'
+  messages late, and in a replay one wrong time can make its own receiver's next ones late. The
+  alternative is to reject a time that's far from the other receivers', or from its neighbors.
+- **Should a position that jumps be refused?** A corrupted field can pass both of SPEC.md's checks, and
+  put a transmitter hundreds of km away, against rule 4. We print it. A speed limit would catch most.
+- **Should a log that can't be written stop the feed?** We carry on and exit with 0, though the reasons
+  of rule 6 are then lost.
 
 ## Rules that must always hold
 1. A position only comes from an even and an odd message of one transmitter that were received

@@ -64,8 +64,11 @@ crash. The other proofs are about runs that don't.
 - The merge lets the earliest message that it holds go first, and only once every running decoder has
   printed a later time or has 50,000 messages held, or a wait has run out. How long that wait lasts,
   and the number 50,000, are only tested.
+- A wait is only judged by a time after which the decoders were polled, however long the program is held
+  up.
 - The merge asks for a decoder to be read exactly while it has fewer than that held, whatever times it
   or the others print.
+- Each message that leaves the merge is put through the steps below once, in that order.
 - A message from before one that's been used is rejected as `late`, and changes nothing. So "earliest"
   means the earliest copy that came in time.
 - Any other message that leaves the merge is dropped as a `duplicate` exactly when the same content
@@ -77,21 +80,23 @@ crash. The other proofs are about runs that don't.
 
 **No message vanishes**
 - By the end of a run, even after a signal, every message that was parsed has been handed to the report
-  as half of a position or with a reason. That holds unless the tracks couldn't be written.
+  as half of a position or with a reason. That holds unless the tracks couldn't be written, or the
+  program is killed first, as it is four seconds after a signal. A log that can't be written isn't noticed.
 - The report prints each position once, in the order it's given them, and logs one line for each
   reason. Nothing else writes to standard output while the decoders run.
 - The proof starts at a whole line, which is parsed or logged unless it's blank, and ends before the
   wording of what's printed.
 
 ## What's only tested
+- Which messages are rejected as `future_time`, and so never reach the merge.
 - Which reason an unpaired message or a refused pair gets. Duplicates, partners and the reasons for
   unpaired messages are compared with a slow model on generated traffic, with times down to a nanosecond.
 - Reading the decoders and cutting their output into lines, the merge's waits, signals, exit codes and
   the text that's printed. These run on a simulated machine, where three decoders also print with
   generated delays, and with real processes in test/run.sh.
 - That a receiver which is quiet, prints nonsense or late messages, repeats itself in a loop or dies
-  doesn't stop the others.
+  doesn't stop the others. NOTES.md's open questions have the ways in which one still can.
 - That a decoder is left unread when the merge asks, and that a line of over 1 MiB is skipped. Memory
   has no fixed limit: each message that counts is kept until one from ten seconds later is used.
 - The whole program, on 500 moving transmitters and three receivers, in test/traffic.py. An hour of
-  that traffic is five million messages, which took 10 seconds and 13 MB.
+  that traffic is five million messages, which took 12 seconds and 19 MB.
