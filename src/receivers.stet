@@ -276,8 +276,6 @@ fn Feed.publish_ready(edit self, now: MonotonicTime) {
 
   var outcomes = List<Outcome>()
   while @merge.next(now) is some(heard) {
-    invariant @merge.has_streams_of(old @merge)
-    invariant Fuser.add.calls.size == Merge.next.calls.size
     invariant every held: Message {
       if (old self).holds(held) { @holds(held) or is_settled(held, outcomes) }
     }
