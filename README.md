@@ -64,10 +64,9 @@ crash. The other proofs are about runs that don't.
 - The merge lets the earliest message that it holds go first, and only once every running decoder has
   printed a later time or has 50,000 messages held, or a wait has run out. How long that wait lasts,
   and the number 50,000, are only tested.
-- A wait is only judged by a time after which the decoders were polled, however long the program is held
-  up.
 - The merge asks for a decoder to be read exactly while it has fewer than that held, whatever times it
   or the others print.
+- However long the program is held up, it polls the decoders again before it takes a wait to have run out.
 - Each message that leaves the merge is put through the steps below once, in that order.
 - A message from before one that's been used is rejected as `late`, and changes nothing. So "earliest"
   means the earliest copy that came in time.
@@ -81,7 +80,8 @@ crash. The other proofs are about runs that don't.
 **No message vanishes**
 - By the end of a run, even after a signal, every message that was parsed has been handed to the report
   as half of a position or with a reason. That holds unless the tracks couldn't be written, or the
-  program is killed first, as it is four seconds after a signal. A log that can't be written isn't noticed.
+  program is killed first, as it is four seconds after a signal. A log that can't be written isn't
+  noticed.
 - The report prints each position once, in the order it's given them, and logs one line for each
   reason. Nothing else writes to standard output while the decoders run.
 - The proof starts at a whole line, which is parsed or logged unless it's blank, and ends before the

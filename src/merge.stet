@@ -104,7 +104,7 @@ pub fn Merge.is_too_far_ahead(self, time: Time, wall_clock: Moment) -> Bool {
 pub fn Merge.start_round(edit self, receiver: Size) -> Bool {
   claim @waiting() == (old self).waiting() and @has_streams_of(old self)
 
-  // No receiver can fill the memory, or keep another from being read, whatever its times are.
+  // No receiver can fill the merge, or keep another from being read, whatever its times are.
   claim result == (@is_open(receiver) and @has_room_for(receiver))
 
   edit source = @sources.get(receiver) else return false

@@ -148,7 +148,7 @@ fn Feed.run_round(edit self) {
   claim if (old self).reads_all() { @reads_all() }
 
   // However long the program is held up, the merge is only given a time after which the decoders
-  // were polled. So a receiver is never taken to be quiet about what it had printed by then.
+  // were polled. So the hold-up can't make a receiver look quiet.
   claim before Merge.next(_, now) {
     not after read_clock() returned time { time < now or Children.wait never called }
   }

@@ -26,7 +26,7 @@ grep -q 'reason="cut_off" from="1:1"' log
 
 # A line isn't finished just because the shell has exited with 0, while its writer was still at work.
 "$PROGRAM" --wait 1m \
-  '{ printf "a even 93000 51372 2"; touch begun; sleep 60; echo .75; } &
+  '{ printf "a even 93000 51372 2"; touch begun; sleep 60 && echo .75; } &
    until test -e begun; do sleep 0.1; done' 'cat north' > tracks 2> log
 test "$(cat tracks)" = '2.5 a 52.257202 3.919373'
 grep -q 'reason="cut_off" from="1:1"' log
