@@ -4,10 +4,11 @@ import server/scenarios { CommandResult, run_command, start_command }
 
 with scenarios
 
-// The fields of a pair, and the position that it gives when the even half is the newer.
+// The fields of a pair, and the position that it gives when the even or the odd half is the newer.
 const even = "even 93000 51372"
 const odd = "odd 74158 50194"
 const place = "52.257202 3.919373"
+const odd_place = "52.265780 3.938913"
 
 fn decoder(command: Str, steps: List<ScriptStep>, code: Int = 0) {
   Exec.register("/bin/sh", Script { steps, code }, [command])
@@ -43,7 +44,7 @@ test "positions are printed, and everything else is logged with its reason" {
 test "the position and the time are the newer half's" {
   on_machine(() => {
     decoder("north", [:stdout("a {even} 1\na {odd} 2\na {even} 3\n")])
-    expect run_command("north").stdout == "2 a 52.265780 3.938913\n3 a {place}\n"
+    expect run_command("north").stdout == "2 a {odd_place}\n3 a {place}\n"
   })
 }
 
@@ -56,6 +57,18 @@ test "the earliest copy counts, whichever decoder prints first" {
     expect result.stdout == "2.25 a {place}\n"
     expect result.stderr.contains(
       `info: message dropped reason="duplicate" from="1:2" id="a" received="2.5" earliest="2.25"`
+    )
+  })
+}
+
+test "a repeat counts at its earliest time, even for a receiver that missed the one before" {
+  on_machine(() => {
+    decoder("north", [:stdout("a {even} 1\na {odd} 2\na {odd} 8.1\n")])
+    decoder("south", [:stdout("a {odd} 8\n")])
+    result = run_command("north south")
+    expect result.exit_code == 0 and result.stdout == "2 a {odd_place}\n8 a {odd_place}\n"
+    expect result.stderr.contains(
+      `reason="duplicate" from="1:3" id="a" received="8.1" earliest="8"`
     )
   })
 }
