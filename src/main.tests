@@ -84,12 +84,14 @@ fn time_text(ms: Int) -> Text {
 
 test "three decoders at once give each position once, at its earliest time, whatever their delays" (
   broadcasts: Broadcasts,
+  stands_still: Bool,
 ) {
-  // The transmitter alternates its flag each half second. Its longitude field counts its messages,
-  // so that no two are the same.
+  // The transmitter alternates its flag each half second. If it stands still, it repeats the same
+  // two messages. Otherwise its longitude field counts them, so that no two are the same.
   var steps = List.filled(3, List<ScriptStep>()), counted = List<(Int, Int)>(), copies = 0
   for number, broadcast in broadcasts {
     fields = if number % 2 == 0 { "even 93000" } else { "odd 74158" }
+    longitude = if stands_still { 0 } else { number }
     lags = [broadcast.lags.0, broadcast.lags.1, broadcast.lags.2]
     waits = [broadcast.waits.0, broadcast.waits.1, broadcast.waits.2]
     var times = List<Int>()
@@ -98,7 +100,7 @@ test "three decoders at once give each position once, at its earliest time, what
       time = 1000 + number * 500 + lag
       times.push(time)
       steps[receiver].push(:sleep(waits[receiver] * 1ms))
-      steps[receiver].push(:stdout("a {fields} {number} {time_text(time)}\n"))
+      steps[receiver].push(:stdout("a {fields} {longitude} {time_text(time)}\n"))
     }
 
     counted.push((number % 2, times.min() else continue))
