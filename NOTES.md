@@ -6,12 +6,6 @@
   Unix seconds. So "exactly 17 bits" means a value from 0 to 131071.
 - **Which encoding is it?** We take it to be airborne Compact Position Reporting (CPR), as in ADS-B.
   The "latitude zone number" is then CPR's NL: the number of longitude zones at a latitude.
-- **When are two lines the same message?** Messages have no serial number, and a transmitter that
-  stands still repeats itself. We call a line a copy if another receiver heard the same id, flag and
-  fields in the ten seconds before it, and this receiver hasn't reported that message yet. So if a
-  receiver misses one such repeat, each of its later ones is matched with the one before. The repeats
-  then count at the other receiver's times, even where those are later, and one that only it heard may
-  be dropped. A window of about a second would mostly end that, but needs clocks that agree so well.
 - **How long do we wait for the earliest copy?** A live feed can't wait forever for a receiver that
   may have heard nothing. We wait two seconds by default. A copy that comes after later messages
   have been used is rejected as late, so the message counts at the earliest time that came in time.
@@ -41,7 +35,8 @@
 2. A field that needs more than 17 bits is rejected, and is never cut down to fit.
 3. A latitude is always from -90 to 90 degrees, and a longitude from -180 to 180.
 4. A position is where the transmitter really was, to the precision of its message.
-5. A message that several receivers heard counts once, at its earliest receive time.
+5. A message that several receivers heard within the copy window counts once, at its earliest receive
+   time, and one heard beyond the window is never dropped as its copy.
 6. No message vanishes: it's half of a printed position, or the log says why it isn't.
 7. A receiver that goes quiet, prints nonsense or dies doesn't stop the feed from the others.
 
@@ -61,8 +56,9 @@
 - A receiver with 50,000 messages held is neither read nor waited for, until some have been used.
 - A receiver with unread output is waited for beyond `--wait`, but only while its times keep rising
   and aren't late. One that's stuck repeating itself is treated as quiet.
-- The same content from the same receiver is a new message. If a transmitter stands still, a repeat
-  may be taken for a copy of one that this receiver missed in the last ten seconds.
+- A line is a copy if another receiver's line with the same id, flag and fields counted within the copy
+  window before it, and this receiver hasn't reported that message yet. If several fit, it's a copy of
+  the oldest. So the same content from the same receiver is a new message.
 - A latitude of exactly 87 degrees has zone number 2. The date line is printed as -180.
 - A decoder that ends isn't restarted. Decoders get no input and can't prompt at the terminal, and
   what they print on standard error is passed through.

@@ -24,7 +24,7 @@ lines with one id are that transmitter's track. The example prints:
 
 | Reason | Meaning |
 |-|-|
-| `duplicate` | Another receiver heard it first |
+| `duplicate` | Another receiver heard it first, within the copy window |
 | `no_partner` | The other half didn't come within ten seconds, or before the end |
 | `superseded` | A newer message with the same flag came before the other half did |
 | `different_zones` | The pair's halves give different latitude zone numbers |
@@ -39,6 +39,12 @@ lines with one id are that transmitter's track. The example prints:
 **`--wait DURATION`** is how long a message is held in case a quiet receiver heard an earlier one,
 and is `2s` by default. Raise it if you see `late` or `future_time`: it has to cover the decoders'
 delays and the differences between their clocks. To replay recordings, use a long one such as `1h`.
+
+**`--copy-window DURATION`** is how much later than the copy that counted another may be received,
+inclusive. It's `500ms` by default, and takes `0s` to `10s`. Raise it if the receivers' clocks disagree
+by more, or their decoders print whole seconds. Too short a window counts a message twice. Too long a
+one drops a still transmitter's repeats, since they look like copies of one that a receiver missed.
+Pairs have ten seconds either way.
 
 It runs until every decoder has ended, or until Ctrl-C. It exits with 0, with 1 if a decoder failed,
 with 2 for a wrong command line, or with 3 if the tracks couldn't be written.
@@ -71,9 +77,9 @@ crash. The other proofs are about runs that don't.
 - A message from before one that's been used is rejected as `late`, and changes nothing. So "earliest"
   means the earliest copy that came in time.
 - Any other message that leaves the merge is dropped as a `duplicate` exactly when the same content
-  counted in the ten seconds before, and its receiver hasn't reported that transmission yet. The time
-  that's given as `earliest` is that of the copy that counted. Only a copy that counted is ever half
-  of a position.
+  counted within the copy window before it, and its receiver hasn't reported that transmission yet. The
+  time that's given as `earliest` is that of the copy that counted. Only a copy that counted is ever
+  half of a position. That the window is half a second, or what `--copy-window` says, is only tested.
 - A message that counts pairs with the latest one of the other flag, if that's within ten seconds,
   and is the newer half of at most one position.
 

@@ -6,7 +6,7 @@
 import ./message { Content, Message, Seconds, Time }
 
 // How much later than the earliest copy another may be received.
-const copy_window: Seconds = 10
+pub type CopyWindow = Seconds where it >= 0
 
 // The copy of a message that counted, and every receiver that has reported it.
 pub spec data Transmission { counted: Message, receivers: List<Size> }
@@ -33,6 +33,7 @@ data Repeats {
 }
 
 pub type Duplicates {
+  pub readonly window: CopyWindow,
   repeats: Map<Content, Repeats> = Map(),
   // Every recent transmission, oldest first.
   recent: Deque<(Time, Content)> = Deque(),
@@ -40,13 +41,13 @@ pub type Duplicates {
   pub readonly history: ProofOnly<List<Transmission>> = proof_only([]),
   pub readonly now: ProofOnly<Time> = proof_only(0),
 }
-  // Nothing counts twice: the same content only counts again within ten seconds if it comes from a
+  // Nothing counts twice: the same content only counts again within the window if it comes from a
   // receiver that has reported the earlier one too, and so heard two transmissions.
   claim every j in 0..@history.size {
     every i in 0..j {
       again = @history[j].counted
       if again.content == @history[i].counted.content
-          and again.time <= @history[i].counted.time + 10 {
+          and again.time <= @history[i].counted.time + @window {
         @history[i].receivers.has(again.origin.receiver)
       }
     }
@@ -57,43 +58,50 @@ pub type Duplicates {
       and every receiver: Size { sent.receivers.count_of(receiver) <= 1 }
   }
   claim is_in_order(@history, @now)
-  claim ends_history(@recent.items(), @history, @now)
+  claim ends_history(@recent.items(), @history, @now, @window)
   claim are_indexed(@repeats, @history, @history.size - @recent.size)
   // Nothing is kept once it has expired.
-  claim every i in 0..@recent.size { @now <= @recent[i].0 + 10 }
+  claim every i in 0..@recent.size { @now <= @recent[i].0 + @window }
   claim every _, same in @repeats { same.times.size > 0 }
 
 // The rule in NOTES.md, for one report and one earlier transmission.
-pub spec fn is_copy(heard: Message, sent: Transmission) -> Bool {
+pub spec fn is_copy(heard: Message, sent: Transmission, window: CopyWindow) -> Bool {
   heard.content == sent.counted.content
-    and heard.time <= sent.counted.time + 10
+    and heard.time <= sent.counted.time + window
     and not sent.receivers.has(heard.origin.receiver)
 }
 
 // Whether the report was put down as a copy of the transmission at `at`, the oldest that it can be.
-pub spec fn joins(heard: Message, at: Int, before: [Transmission], after: [Transmission]) -> Bool {
+pub spec fn joins(
+  heard: Message,
+  at: Int,
+  before: [Transmission],
+  after: [Transmission],
+  window: CopyWindow,
+) -> Bool {
   0 <= at < before.size
-    and is_copy(heard, before[at])
-    and (every i in 0..at { not is_copy(heard, before[i]) })
+    and is_copy(heard, before[at], window)
+    and (every i in 0..at { not is_copy(heard, before[i], window) })
     and after == before.with_item_at(at, before[at].with_copy(heard))
 }
 
-pub fn Duplicates.new() -> Duplicates {
-  claim result.history.size == 0 and result.now == 0
+pub fn Duplicates.new(window: CopyWindow) -> Duplicates {
+  claim result.history.size == 0 and result.now == 0 and result.window == window
 
-  Duplicates {}
+  Duplicates { window }
 }
 
 // Returns the earliest receive time if the message is a copy, or none if it's new.
 pub fn Duplicates.add(edit self, heard: Message) -> Time? {
   proved require @now <= heard.time
-  claim @now == heard.time
-  claim (result is none) == every sent in old @history { not is_copy(heard, sent) }
+  claim @now == heard.time and @window == old @window
+  claim (result is none) == every sent in old @history { not is_copy(heard, sent, @window) }
   claim if result is none { @history == old @history + [Transmission.of(heard)] }
 
   claim if result is some(earliest) {
     any at in 0..(old @history).size {
-      joins(heard, at, old @history, @history) and earliest == (old @history)[at].counted.time
+      joins(heard, at, old @history, @history, @window)
+        and earliest == (old @history)[at].counted.time
     }
   }
 
@@ -115,14 +123,16 @@ pub fn Duplicates.add(edit self, heard: Message) -> Time? {
   }
 
   prove every at in 0..history.size {
-    if is_copy(heard, history[at]) { rank < was.indexes.size and was.indexes[rank].at <= at }
+    if is_copy(heard, history[at], @window) {
+      rank < was.indexes.size and was.indexes[rank].at <= at
+    }
   }
 
   if earliest is some(time) {
     spec at = repeats.indexes[rank].at
     @history = proof_only(history.with_item_at(at, history[at].with_copy(heard)))
     prove history[at].counted.time == @recent[at - start].0
-    prove joins(heard, at, history, @history)
+    prove joins(heard, at, history, @history, @window)
     prove repeats.agrees(heard.content, @history, start)
     prove every content: Content {
       if content != heard.content and before.get(content) is some(same) {
@@ -149,11 +159,11 @@ pub fn Duplicates.add(edit self, heard: Message) -> Time? {
 
 fn Duplicates.expire(edit self, now: Time) {
   proved require @now <= now
-  claim @now == now and @history == old @history
+  claim @now == now and @history == old @history and @window == old @window
 
   @now = proof_only(now)
-  while @recent.first() is some((time, content)) and now - time > copy_window {
-    invariant ends_history(@recent.items(), @history, now)
+  while @recent.first() is some((time, content)) and now - time > @window {
+    invariant ends_history(@recent.items(), @history, now, @window)
     invariant are_indexed(@repeats, @history, @history.size - @recent.size)
 
     edit repeats = @repeats.get(content) else panic("every recent transmission has its repeats")
@@ -185,10 +195,15 @@ spec fn is_in_order(history: [Transmission], now: Time) -> Bool {
 }
 
 // Whether `recent` is the end of the history, and all that comes before it has expired.
-spec fn ends_history(recent: [(Time, Content)], history: [Transmission], now: Time) -> Bool {
+spec fn ends_history(
+  recent: [(Time, Content)],
+  history: [Transmission],
+  now: Time,
+  window: CopyWindow,
+) -> Bool {
   start = history.size - recent.size
   start >= 0
-    and (every i in 0..start { history[i].counted.time + 10 < now })
+    and (every i in 0..start { history[i].counted.time + window < now })
     and (every i in 0..recent.size {
       recent[i].0 == history[start + i].counted.time
         and recent[i].1 == history[start + i].counted.content

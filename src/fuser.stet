@@ -1,5 +1,5 @@
 // Turns one stream of messages into positions, and into reasons for the messages that give none.
-import ./duplicates { Duplicates, Transmission, is_copy }
+import ./duplicates { CopyWindow, Duplicates, Transmission, is_copy }
 import ./message { Message, Time }
 import ./outcome { Outcome, is_settled }
 import ./pairing { Pairing, can_pair, only_adds_reasons, share_a_slot }
@@ -29,6 +29,8 @@ spec fn is_latest(at: Int, history: [Transmission]) -> Bool {
 // Every transmission so far, oldest first.
 pub spec fn Fuser.history(self) -> [Transmission] { @duplicates.history }
 
+spec fn Fuser.copy_window(self) -> CopyWindow { @duplicates.window }
+
 spec fn Fuser.has_counted(self, heard: Message) -> Bool {
   any sent in @history() { sent.counted == heard }
 }
@@ -38,18 +40,20 @@ pub spec fn Fuser.owes(self, heard: Message) -> Bool { @pairing.owes(heard) }
 
 // Whether a message is in time, and is no copy of an earlier one.
 spec fn Fuser.will_count(self, heard: Message) -> Bool {
-  heard.time >= @now and every sent in @history() { not is_copy(heard, sent) }
+  heard.time >= @now and every sent in @history() { not is_copy(heard, sent, @copy_window()) }
 }
 
-pub fn Fuser.new() -> Fuser {
+pub fn Fuser.new(copy_window: CopyWindow) -> Fuser {
   claim result.now == 0 and result.history().size == 0
+  claim result.copy_window() == copy_window
 
-  Fuser { now: 0, duplicates: Duplicates.new(), pairing: Pairing.new() }
+  Fuser { now: 0, duplicates: Duplicates.new(copy_window), pairing: Pairing.new() }
 }
 
 pub fn Fuser.add(edit self, heard: Message, edit outcomes: List<Outcome>) {
   claim (old outcomes).is_prefix_of(outcomes)
   claim @now == max(old @now, heard.time)
+  claim @copy_window() == (old self).copy_window()
 
   // No message vanishes.
   claim @owes(heard) or is_settled(heard, outcomes)
@@ -67,7 +71,7 @@ pub fn Fuser.add(edit self, heard: Message, edit outcomes: List<Outcome>) {
     identical(@pairing, old @pairing)
       and @history().size == (old self).history().size
       and any sent in (old self).history() {
-        is_copy(heard, sent)
+        is_copy(heard, sent, @copy_window())
           and sent.counted.time <= heard.time
           and outcomes == old outcomes + [:duplicate(heard, sent.counted.time)]
       }
@@ -120,5 +124,5 @@ pub fn Fuser.finish(edit self, edit outcomes: List<Outcome>) {
   claim every heard: Message { not @owes(heard) }
 
   @pairing.finish(edit outcomes)
-  self = Fuser.new()
+  self = Fuser.new(@duplicates.window)
 }

@@ -6,8 +6,8 @@ const odd = "odd 74158 50194"
 
 // Fuses lines that each come with their receiver's number. The result names messages by their
 // places in the list, from 1.
-fn fuse(lines: [(Size, Text)]) -> Text {
-  var fuser = Fuser.new(), outcomes = List<Outcome>()
+fn fuse(lines: [(Size, Text)], window: CopyWindow = 0.5) -> Text {
+  var fuser = Fuser.new(window), outcomes = List<Outcome>()
   for index, (receiver, line) in lines {
     fuser.add(message.parse(line, Origin { receiver, line: index + 1 }), edit outcomes)
   }
@@ -70,18 +70,21 @@ test "a late message doesn't turn time back for the next one" {
 }
 
 test "a message that three receivers heard counts once" {
-  expect fuse([(1, "a {even} 1"), (2, "a {odd} 2"), (3, "a {odd} 2"), (1, "a {odd} 3")])
+  expect fuse([(1, "a {even} 1"), (2, "a {odd} 2"), (3, "a {odd} 2"), (1, "a {odd} 3")], window: 1)
     == "1+2, 3 heard at 2, 4 heard at 2"
 }
 
 test "a later copy doesn't stretch the ten seconds" {
-  expect fuse([(1, "a {even} 1"), (2, "a {even} 2"), (1, "a {odd} 11.5")])
+  expect fuse([(1, "a {even} 1"), (2, "a {even} 2"), (1, "a {odd} 11.5")], window: 1)
     == "2 heard at 1, 1 no_partner, 3 no_partner"
 }
 
-test "a copy is known for exactly ten seconds" {
-  expect fuse([(1, "a {even} 1"), (2, "a {even} 11")]) == "2 heard at 1, 1 no_partner"
-  expect fuse([(1, "a {even} 1"), (2, "a {even} 11.000000001")]) == "1 no_partner, 2 no_partner"
+test "a copy is known for exactly the window" {
+  expect fuse([(1, "a {even} 1"), (2, "a {even} 1.5")]) == "2 heard at 1, 1 no_partner"
+  expect fuse([(1, "a {even} 1"), (2, "a {even} 1.500000001")]) == "1 superseded, 2 no_partner"
+  expect fuse([(1, "a {even} 1"), (2, "a {even} 11")], window: 10) == "2 heard at 1, 1 no_partner"
+  expect fuse([(1, "a {even} 1"), (2, "a {even} 11.000000001")], window: 10)
+    == "1 no_partner, 2 no_partner"
 }
 
 test "messages that differ in any part aren't copies" {
@@ -125,6 +128,13 @@ data Report { id: Id, is_even: Bool, place: Place, receiver: Receiver, after: St
 // The model's times are in nanoseconds.
 const one_second = 1_000_000_000
 
+table Window | nanoseconds: Int {
+  zero       | 0
+  usual      | 500_000_000
+  wide       | 3_000_000_000
+  widest     | 10_000_000_000
+}
+
 fn Report.delay(self) -> Int { @after * one_second + @nudge.nanoseconds }
 
 // A transmission, as the model remembers it. It never forgets one.
@@ -132,7 +142,7 @@ data Sent { number: Int, report: Report, time: Int, heard_by: List<Int>, was_pai
 
 // A slow model of the rules, which returns a line for each outcome, in no particular order. It says
 // which messages pair, and leaves their decoding to cpr.tests.
-fn model(reports: [Report]) -> List<Text> {
+fn model(reports: [Report], window: Int) -> List<Text> {
   var sent = List<Sent>(), said = List<Text>(), time = 1000 * one_second, latest = 0
   for index, report in reports {
     number = index + 1
@@ -146,7 +156,8 @@ fn model(reports: [Report]) -> List<Text> {
     indexes = List.filled_by(sent.size, at => at)
     is_near = sent.map(past => past.report.id == report.id and time - past.time <= 10 * one_second)
     original = indexes.first_where(at => {
-      is_near[at]
+      time - sent[at].time <= window
+        and sent[at].report.id == report.id
         and sent[at].report.is_even == report.is_even
         and sent[at].report.place == report.place
         and not sent[at].heard_by.has(report.receiver)
@@ -181,7 +192,7 @@ fn model(reports: [Report]) -> List<Text> {
   said
 }
 
-fn expect_fates_of_model(reports: [Report]) {
+fn expect_fates_of_model(reports: [Report], window: Window) {
   var lines = List<(Size, Text)>(), time = 1000 * one_second
   for report in reports {
     time += report.delay()
@@ -189,20 +200,23 @@ fn expect_fates_of_model(reports: [Report]) {
     lines.push((report.receiver, "{report.id.name} {fields} {Seconds.units(time)}"))
   }
 
-  fates = fuse(lines).replace(" different_zones", "").replace(" latitude_out_of_range", "")
+  fates = fuse(lines, Seconds.units(window.nanoseconds))
+    .replace(" different_zones", "")
+    .replace(" latitude_out_of_range", "")
   expect fates.split(',').map(fate => copy fate.trim()).sorted().join(", ")
-    == model(reports).sorted().join(", ")
+    == model(reports, window.nanoseconds).sorted().join(", ")
 }
 
 test "every message meets the fate that a slow model gives it" (reports: List<Report>) {
-  expect_fates_of_model(reports)
+  window = each(Window.all)
+  expect_fates_of_model(reports, window)
 
   // Whole seconds give many more ties, and gaps of exactly ten seconds.
-  expect_fates_of_model(reports.map(report => Report { ..report, nudge: :exact }))
+  expect_fates_of_model(reports.map(report => Report { ..report, nudge: :exact }), window)
 }
 
 test "a lone message is given up on after ten seconds, without waiting for the end" {
-  var fuser = Fuser.new(), outcomes = List<Outcome>()
+  var fuser = Fuser.new(0.5), outcomes = List<Outcome>()
   for second in 0..100 {
     fuser.add(
       message.parse("id{second} {even} {second}", Origin { receiver: 1, line: 1 }),

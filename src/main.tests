@@ -73,6 +73,37 @@ test "a repeat counts at its earliest time, even for a receiver that missed the 
   })
 }
 
+test "a copy comes at most half a second after the one that counted, or --copy-window after it" {
+  (option, last_copy, repeat) = each(
+    ("", "2.5", "2.500000001"),
+    ("--copy-window 0s", "2", "2.000000001"),
+    ("--copy-window 3s", "5", "5.1"),
+    ("--copy-window 10s", "12", "12.000000001"),
+  )
+
+  on_machine(() => {
+    decoder("north", [:stdout("a {even} 1\na {odd} 2\n")])
+    decoder("south", [:stdout("a {odd} {last_copy}\n")])
+    decoder("west", [:stdout("a {odd} {repeat}\n")])
+    result = run_command("{option} north south west")
+    expect result.exit_code == 0 and result.stderr.count("duplicate") == 1
+    expect result.stderr.contains(`reason="duplicate" from="2:1"`)
+
+    // The last repeat counts too, but the even half is too old for it.
+    second_track = if last_copy == "12" { "" } else { "{repeat} a {odd_place}\n" }
+    expect result.stdout == "2 a {odd_place}\n{second_track}"
+  })
+}
+
+test "pairs keep their ten seconds, however short the copy window is" {
+  on_machine(() => {
+    decoder("north", [:stdout("a {even} 1\na {odd} 11\n")])
+    decoder("south", [:stdout("a {odd} 11\n")])
+    result = run_command("--copy-window 0s north south")
+    expect result.stdout == "11 a {odd_place}\n" and result.stderr.contains("duplicate")
+  })
+}
+
 // When each of three receivers heard a message, in milliseconds after it was sent, if it did.
 type Lag = Int where 0 <= it < 400
 data Broadcast { lags: (Lag?, Lag?, Lag?), waits: (Lag, Lag, Lag) }
@@ -142,10 +173,11 @@ test "a quiet receiver only delays the feed by the wait" {
 
 test "a copy that misses the wait is late, and a longer wait lets it in" {
   on_machine(() => {
-    decoder("north", [:stdout("a {odd} 1\na {even} 3\n")])
+    decoder("north", [:stdout("a {odd} 1\na {even} 2.5\n")])
     decoder("south", [:sleep(5s), :stdout("a {even} 2\n")])
     hurried = run_command("north south")
-    expect hurried.stdout == "3 a {place}\n" and hurried.stderr.contains(`reason="late" from="2:1"`)
+    expect hurried.stdout == "2.5 a {place}\n"
+      and hurried.stderr.contains(`reason="late" from="2:1"`)
     expect run_command("--wait 6s north south").stdout == "2 a {place}\n"
   })
 }
@@ -272,6 +304,14 @@ test "a reader that goes away stops the decoders" {
     process = start_command("north")
     process.close_output()
     expect process.wait_for_exit(1m) == 141 and Exec.signals == [:term, :cont, :kill]
+  })
+}
+
+test "a copy window that isn't from 0s to 10s is a wrong command line" {
+  window = each("10001ms", "10.000001s", "-1us", "1h", "3", "soon")
+  on_machine(() => {
+    result = run_command("--copy-window={window} north")
+    expect result.exit_code == 2 and result.stdout == "" and result.stderr.contains("--copy-window")
   })
 }
 

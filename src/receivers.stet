@@ -4,6 +4,7 @@ import children { Children }
 import exec
 import streams { LineReader, LineTooLong }
 import tasks
+import ./duplicates { CopyWindow }
 import ./fuser { Fuser }
 import ./merge { Merge }
 import ./message { Flaw, Message, Origin }
@@ -57,7 +58,7 @@ spec fn Feed.reads_all(self) -> Bool {
 
 // Runs the shell commands until they've all ended, or the task is canceled. Returns false if any of
 // them failed, and fails if the tracks can't be written.
-pub fn run(commands: [Text], wait: Duration) -> Bool {
+pub fn run(commands: [Text], wait: Duration, copy_window: CopyWindow) -> Bool {
   // No message vanishes, even after a signal.
   claim if succeeds {
     every heard: Message { not was_parsed(heard) or is_reported(heard) }
@@ -70,7 +71,7 @@ pub fn run(commands: [Text], wait: Duration) -> Bool {
     decoders: Children<Size>.new(0),  // They're sent no input.
     readers: Map(),
     merge: Merge.new(commands.size, wait),
-    fuser: Fuser.new(),
+    fuser: Fuser.new(copy_window),
   }
 
   for index, command in commands {
