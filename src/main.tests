@@ -257,6 +257,16 @@ test "a line may have up to 1 MiB, and a longer one is logged and skipped" {
   })
 }
 
+test "an id may have up to 64 bytes, however few characters they make" {
+  id = "é".repeat(32)
+  on_machine(() => {
+    decoder("north", [:stdout("{id} {even} 1\n{id} {odd} 2\n{id}x {even} 3\n{id}x {odd} 4\n")])
+    result = run_command("north")
+    expect result.exit_code == 0 and result.stdout == "2 {id} {odd_place}\n"
+    expect result.stderr.count(`reason="bad_id"`) == 2
+  })
+}
+
 test "a time in the future is rejected, and doesn't make what follows late" {
   on_machine(() => {
     now = Clock.now().seconds()
