@@ -1,6 +1,9 @@
 // The messages that a decoder prints, one on each line: ID even|odd LATITUDE LONGITUDE TIME
 must not panic
 
+// The limit is what bounds a message's size, wherever one is kept.
+pub type Id = Text where it.size <= 64
+
 // A latitude or longitude field, which has 17 bits.
 pub type Field = Int where 0 <= it < 1 << 17
 
@@ -12,7 +15,7 @@ pub type Time = Seconds where it >= 0
 pub type Parity = even | odd
 
 // What the transmitter sent, which is the same for every receiver that hears it.
-pub data Content { transmitter: Text, parity: Parity, latitude: Field, longitude: Field }
+pub data Content { transmitter: Id, parity: Parity, latitude: Field, longitude: Field }
 
 // Where a line came from. Receivers are numbered from 1, and so are each one's lines.
 pub data Origin { receiver: Size, line: Size }
