@@ -42,7 +42,7 @@
 
 ## Other rules
 - Ids are compared exactly, so `4ca2d6` and `4CA2D6` are different transmitters. An id may be any
-  word without control characters.
+  word of up to 64 bytes without control characters.
 - Blank lines are skipped, but count in line numbers. A last line needs no line ending if its decoder
   exits with 0 and leaves nothing running. What it does leave running is stopped, with a warning, and
   that doesn't change the exit code.

@@ -9,9 +9,9 @@ airborne Compact Position Reporting (CPR), as in ADS-B.
     tmp/main 'echo 40621D odd 74158 50194 1457996400; echo 40621D even 93000 51372 1457996402.3' \
              'echo 40621D even 93000 51372 1457996402.1'
 
-**A decoder prints** lines of `ID even|odd LATITUDE LONGITUDE TIME`. The two fields are decimal
-numbers from 0 to 131071, and the time is in Unix seconds, with up to nine decimal places. It should
-flush each line, which `stdbuf -oL` makes most programs do.
+**A decoder prints** lines of `ID even|odd LATITUDE LONGITUDE TIME`. The id has at most 64 bytes,
+the two fields are decimal numbers from 0 to 131071, and the time is in Unix seconds, with up to nine
+decimal places. It should flush each line, which `stdbuf -oL` makes most programs do.
 
 **Standard output** has the tracks, as lines of `TIME ID LATITUDE LONGITUDE`, in order of time. The
 lines with one id are that transmitter's track. The example prints:
@@ -54,8 +54,9 @@ with 2 for a wrong command line, or with 3 if the tracks couldn't be written.
 crash. The other proofs are about runs that don't.
 
 **Fields and positions**
-- An accepted field is the whole number that the line had, and fits in 17 bits. No line can crash the
-  parser. That good lines are accepted, with the right id, flag and time, is only tested.
+- An accepted field is the whole number that the line had, and fits in 17 bits. An accepted id has at
+  most 64 bytes. No line can crash the parser. That good lines are accepted, with the right id, flag and
+  time, is only tested.
 - Every position comes from an even and an odd message of one transmitter, received within ten
   seconds of each other, that give the same zone number. The table of zone numbers is only tested,
   against the standard's formula.

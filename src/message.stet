@@ -76,12 +76,13 @@ pub fn parse(line: [u8], origin: Origin) -> Message {
 
   // The id is printed as it is, so it mustn't be able to control a terminal.
   if id.chars.any(char => char.is_unsafe_to_print()) { fail Flaw.bad_id }
+  transmitter = Id.of(id) else fail Flaw.bad_id
   parity = Parity.from_name(flag) else fail Flaw.bad_flag
   if not is_number(latitude) { fail Flaw.latitude_not_a_number }
   if not is_number(longitude) { fail Flaw.longitude_not_a_number }
 
   content = Content {
-    transmitter: id,
+    transmitter,
     parity,
     latitude: extract_field(latitude) else fail Flaw.latitude_over_17_bits,
     longitude: extract_field(longitude) else fail Flaw.longitude_over_17_bits,
