@@ -216,6 +216,35 @@ test "a decoder that floods one receive time is left unread, and the others aren
   })
 }
 
+// The even half is the receiver's 10,000th message in its second, and the odd half is one too many.
+fn one_too_many() -> Text {
+  "x even 1 1 5\n".repeat(9999) + "a {even} 5.5\na {odd} 5.9\n"
+}
+
+test "a receiver may send 10,000 messages in a second, and starts afresh in the next" {
+  set_time_limit(120s)
+
+  on_machine(() => {
+    decoder("north", [:stdout(one_too_many()), :stdout("a {odd} 6\n")])
+    result = run_command("--wait 1h north")
+    expect result.exit_code == 0 and result.stdout == "6 a {odd_place}\n"
+    expect result.stderr.lines().filter(line => line.contains("too_many"))
+      == [`warn: message rejected reason="too_many" from="1:10001" id="a" received="5.9"`]
+  })
+}
+
+test "a message that's one too many doesn't make another receiver's a duplicate" {
+  set_time_limit(120s)
+
+  on_machine(() => {
+    decoder("north", [:stdout(one_too_many())])
+    decoder("south", [:stdout("a {odd} 5.95\n")])
+    result = run_command("--wait 1h north south")
+    expect result.exit_code == 0 and result.stdout == "5.95 a {odd_place}\n"
+    expect result.stderr.count("too_many") == 1
+  })
+}
+
 test "the others carry on when a decoder fails" {
   on_machine(() => {
     decoder("north", [:stdout("a {odd} 1\n")], code: 7)
