@@ -1,16 +1,22 @@
 // Turns one stream of messages into positions, and into reasons for the messages that give none.
 import ./duplicates { CopyWindow, Duplicates, Transmission, is_copy }
-import ./message { Message, Time }
+import ./message { Message, Time, second_of }
 import ./outcome { Outcome, is_settled }
 import ./pairing { Pairing, can_pair, only_adds_reasons, share_a_slot }
 
 pub type Fuser {
   // The latest receive time so far. Time never runs backward for the stages below.
   pub readonly now: Time,
+  per_second: Size,
   duplicates: Duplicates,
   pairing: Pairing,
 }
   claim @duplicates.now == @now
+  // No receiver can fill the stages below, which only keep messages that counted, and only until
+  // they expire.
+  claim every receiver: Size {
+    every second: Int { count_from(receiver, second, @history()) <= @per_second }
+  }
   // Only the earliest copy of a message is ever available as a partner.
   claim every heard: Message {
     if @pairing.holds(heard) { @has_counted(heard) }
@@ -19,6 +25,12 @@ pub type Fuser {
   claim every at, sent in @history() {
     if is_latest(at, @history()) and @now <= sent.counted.time + 10 { @pairing.holds(sent.counted) }
   }
+
+spec fn count_from(receiver: Size, second: Int, history: [Transmission]) -> Int {
+  history.count(
+    sent => sent.counted.origin.receiver == receiver and second_of(sent.counted.time) == second
+  )
+}
 
 spec fn is_latest(at: Int, history: [Transmission]) -> Bool {
   0 <= at < history.size and every later in at + 1..history.size {
@@ -43,11 +55,11 @@ spec fn Fuser.will_count(self, heard: Message) -> Bool {
   heard.time >= @now and every sent in @history() { not is_copy(heard, sent, @copy_window()) }
 }
 
-pub fn Fuser.new(copy_window: CopyWindow) -> Fuser {
+pub fn Fuser.new(copy_window: CopyWindow, per_second: Size = 10_000) -> Fuser {
   claim result.now == 0 and result.history().size == 0
   claim result.copy_window() == copy_window
 
-  Fuser { now: 0, duplicates: Duplicates.new(copy_window), pairing: Pairing.new() }
+  Fuser { now: 0, per_second, duplicates: Duplicates.new(copy_window), pairing: Pairing.new() }
 }
 
 pub fn Fuser.add(edit self, heard: Message, edit outcomes: List<Outcome>) {
@@ -124,5 +136,5 @@ pub fn Fuser.finish(edit self, edit outcomes: List<Outcome>) {
   claim every heard: Message { not @owes(heard) }
 
   @pairing.finish(edit outcomes)
-  self = Fuser.new(@duplicates.window)
+  self = Fuser.new(@duplicates.window, @per_second)
 }

@@ -6,8 +6,8 @@ const odd = "odd 74158 50194"
 
 // Fuses lines that each come with their receiver's number. The result names messages by their
 // places in the list, from 1.
-fn fuse(lines: [(Size, Text)], window: CopyWindow = 0.5) -> Text {
-  var fuser = Fuser.new(window), outcomes = List<Outcome>()
+fn fuse(lines: [(Size, Text)], window: CopyWindow = 0.5, per_second: Size = 10_000) -> Text {
+  var fuser = Fuser.new(window, per_second), outcomes = List<Outcome>()
   for index, (receiver, line) in lines {
     fuser.add(message.parse(line, Origin { receiver, line: index + 1 }), edit outcomes)
   }
@@ -142,8 +142,9 @@ data Sent { number: Int, report: Report, time: Int, heard_by: List<Int>, was_pai
 
 // A slow model of the rules, which returns a line for each outcome, in no particular order. It says
 // which messages pair, and leaves their decoding to cpr.tests.
-fn model(reports: [Report], window: Int) -> List<Text> {
+fn model(reports: [Report], window: Int, per_second: Size) -> List<Text> {
   var sent = List<Sent>(), said = List<Text>(), time = 1000 * one_second, latest = 0
+  var allowed = List<(Int, Int)>()
   for index, report in reports {
     number = index + 1
     time += report.delay()
@@ -152,6 +153,13 @@ fn model(reports: [Report], window: Int) -> List<Text> {
       continue
     }
 
+    share = (Int(report.receiver), time / one_second)
+    if allowed.count(past => past == share) >= per_second {
+      said.push("{number} too_many")
+      continue
+    }
+
+    allowed.push(share)
     latest = time
     indexes = List.filled_by(sent.size, at => at)
     is_near = sent.map(past => past.report.id == report.id and time - past.time <= 10 * one_second)
@@ -192,7 +200,7 @@ fn model(reports: [Report], window: Int) -> List<Text> {
   said
 }
 
-fn expect_fates_of_model(reports: [Report], window: Window) {
+fn expect_fates_of_model(reports: [Report], window: Window, per_second: Size) {
   var lines = List<(Size, Text)>(), time = 1000 * one_second
   for report in reports {
     time += report.delay()
@@ -200,19 +208,25 @@ fn expect_fates_of_model(reports: [Report], window: Window) {
     lines.push((report.receiver, "{report.id.name} {fields} {Seconds.units(time)}"))
   }
 
-  fates = fuse(lines, Seconds.units(window.nanoseconds))
+  fates = fuse(lines, Seconds.units(window.nanoseconds), per_second)
     .replace(" different_zones", "")
     .replace(" latitude_out_of_range", "")
   expect fates.split(',').map(fate => copy fate.trim()).sorted().join(", ")
-    == model(reports, window.nanoseconds).sorted().join(", ")
+    == model(reports, window.nanoseconds, per_second).sorted().join(", ")
 }
 
 test "every message meets the fate that a slow model gives it" (reports: List<Report>) {
   window = each(Window.all)
-  expect_fates_of_model(reports, window)
+  expect_fates_of_model(reports, window, 10_000)
 
   // Whole seconds give many more ties, and gaps of exactly ten seconds.
-  expect_fates_of_model(reports.map(report => Report { ..report, nudge: :exact }), window)
+  expect_fates_of_model(reports.map(report => Report { ..report, nudge: :exact }), window, 10_000)
+}
+
+test "so does every message of a flood" (reports: List<Report>, window: Window) {
+  // Only the longest step moves on by a second, so that the messages crowd together.
+  crowded = reports.map(report => Report { ..report, after: report.after / 6 })
+  expect_fates_of_model(crowded, window, each(1, 2, 3))
 }
 
 test "a lone message is given up on after ten seconds, without waiting for the end" {

@@ -12,6 +12,13 @@ pub type Seconds = Decimal(9)
 // A receive time, in seconds since the start of 1970.
 pub type Time = Seconds where it >= 0
 
+// The whole second that a time falls in.
+pub fn second_of(time: Time) -> Int {
+  claim result * 1_000_000_000 <= time.units < (result + 1) * 1_000_000_000
+
+  time.units / 1_000_000_000
+}
+
 pub type Parity = even | odd
 
 // What the transmitter sent, which is the same for every receiver that hears it.
