@@ -13,10 +13,6 @@
   times that the decoders print.
 - **How long may a line be?** SPEC.md gives no limit, but without one a decoder that never ends its
   line takes all the memory, and breaks rule 7. We allow 1 MiB, and log a longer line without its text.
-- **Is there a limit on what one receiver may send?** We reject nothing for its volume, so memory has no
-  fixed limit. A decoder that floods one receive time takes about 100 MB a second until a later message
-  is used, and ids of 1 MiB take more. A cap on an id's length, and on a receiver's messages in ten
-  seconds of receive time, would close this gap in rule 7.
 - **How long may a receiver take to catch up?** One that has unread output, with rising times that aren't
   late, is waited for without limit. So a huge recording that starts beside a live receiver holds the
   feed until it's been read. A limit would keep rule 7, but would make the rest of the backlog late.
@@ -39,6 +35,8 @@
    time, and one heard beyond the window is never dropped as its copy.
 6. No message vanishes: it's half of a printed position, or the log says why it isn't.
 7. A receiver that goes quiet, prints nonsense or dies doesn't stop the feed from the others.
+8. However long one decoder floods, memory stops growing, and the other receivers' positions keep coming.
+9. A message that's rejected for volume has its reason in the log.
 
 ## Other rules
 - Ids are compared exactly, so `4ca2d6` and `4CA2D6` are different transmitters. An id may be any
@@ -53,6 +51,8 @@
 - `no_partner` is logged once a message from more than ten seconds later is used, or at the end.
 - Messages with the same receive time are taken in order of receiver, and then of line, as long as no
   receiver has 50,000 of them.
+- A receiver's first 10,000 messages in a second are the first in that order. One that's `too_many`
+  hasn't been used, so it makes no other message late.
 - A receiver with 50,000 messages held is neither read nor waited for, until some have been used.
 - A receiver with unread output is waited for beyond `--wait`, but only while its times keep rising
   and aren't late. One that's stuck repeating itself is treated as quiet.

@@ -31,6 +31,7 @@ lines with one id are that transmitter's track. The example prints:
 | `latitude_out_of_range` | The pair gives a latitude beyond a pole |
 | `late` | Messages with later receive times had already been used |
 | `future_time` | Its time is ahead of this machine's clock by more than the wait |
+| `too_many` | Its receiver already had 10,000 messages in that whole second of receive time. Duplicates count toward that, but bad lines and `late` or `future_time` messages don't |
 | `latitude_over_17_bits`, `longitude_over_17_bits` | The field is above 131071 |
 | `cut_off` | The decoder failed or was stopped partway through the line |
 | `too_long` | The line has more than 1 MiB, counting its line ending |
@@ -77,6 +78,9 @@ crash. The other proofs are about runs that don't.
 - Each message that leaves the merge is put through the steps below once, in that order.
 - A message from before one that's been used is rejected as `late`, and changes nothing. So "earliest"
   means the earliest copy that came in time.
+- One that's in time is rejected as `too_many` exactly when its receiver has had 10,000 let through in
+  that whole second, and it changes nothing either. So no more than that count, or are remembered, for
+  any receiver and second. The number 10,000 is only tested.
 - Any other message that leaves the merge is dropped as a `duplicate` exactly when the same content
   counted within the copy window before it, and its receiver hasn't reported that transmission yet. The
   time that's given as `earliest` is that of the copy that counted. Only a copy that counted is ever
@@ -103,7 +107,6 @@ crash. The other proofs are about runs that don't.
   generated delays, and with real processes in test/run.sh.
 - That a receiver which is quiet, prints nonsense or late messages, repeats itself in a loop or dies
   doesn't stop the others. NOTES.md's open questions have the ways in which one still can.
-- That a decoder is left unread when the merge asks, and that a line of over 1 MiB is skipped. Memory
-  has no fixed limit: each message that counts is kept until one from ten seconds later is used.
+- That a decoder is left unread when the merge asks, and that a line of over 1 MiB is skipped.
 - The whole program, on 500 moving transmitters and three receivers, in test/traffic.py. An hour of
   that traffic is five million messages, which took 12 seconds and 19 MB.

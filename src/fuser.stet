@@ -1,4 +1,5 @@
 // Turns one stream of messages into positions, and into reasons for the messages that give none.
+import ./allowance { Allowance }
 import ./duplicates { CopyWindow, Duplicates, Transmission, is_copy }
 import ./message { Message, Time, second_of }
 import ./outcome { Outcome, is_settled }
@@ -7,15 +8,19 @@ import ./pairing { Pairing, can_pair, only_adds_reasons, share_a_slot }
 pub type Fuser {
   // The latest receive time so far. Time never runs backward for the stages below.
   pub readonly now: Time,
-  per_second: Size,
+  allowance: Allowance,
   duplicates: Duplicates,
   pairing: Pairing,
 }
-  claim @duplicates.now == @now
+  claim @duplicates.now == @now and @allowance.second == second_of(@now)
   // No receiver can fill the stages below, which only keep messages that counted, and only until
   // they expire.
   claim every receiver: Size {
-    every second: Int { count_from(receiver, second, @history()) <= @per_second }
+    every second: Int {
+      count_from(receiver, second, @history())
+        <= @allowance.count(receiver, second)
+        <= @allowance.per_second
+    }
   }
   // Only the earliest copy of a message is ever available as a partner.
   claim every heard: Message {
@@ -50,22 +55,33 @@ spec fn Fuser.has_counted(self, heard: Message) -> Bool {
 // Whether the message is still owed an outcome.
 pub spec fn Fuser.owes(self, heard: Message) -> Bool { @pairing.owes(heard) }
 
-// Whether a message is in time, and is no copy of an earlier one.
+// Whether a message is in time, and within its receiver's allowance.
+spec fn Fuser.will_use(self, heard: Message) -> Bool {
+  heard.time >= @now and @allowance.has_room_for(heard)
+}
+
+// Whether it's also no copy of an earlier one.
 spec fn Fuser.will_count(self, heard: Message) -> Bool {
-  heard.time >= @now and every sent in @history() { not is_copy(heard, sent, @copy_window()) }
+  @will_use(heard) and every sent in @history() { not is_copy(heard, sent, @copy_window()) }
 }
 
 pub fn Fuser.new(copy_window: CopyWindow, per_second: Size = 10_000) -> Fuser {
   claim result.now == 0 and result.history().size == 0
   claim result.copy_window() == copy_window
+  claim result.allowance.per_second == per_second and result.allowance.allowed.size == 0
 
-  Fuser { now: 0, per_second, duplicates: Duplicates.new(copy_window), pairing: Pairing.new() }
+  Fuser {
+    now: 0,
+    allowance: Allowance.new(per_second),
+    duplicates: Duplicates.new(copy_window),
+    pairing: Pairing.new(),
+  }
 }
 
 pub fn Fuser.add(edit self, heard: Message, edit outcomes: List<Outcome>) {
   claim (old outcomes).is_prefix_of(outcomes)
-  claim @now == max(old @now, heard.time)
   claim @copy_window() == (old self).copy_window()
+  claim @allowance.per_second == old @allowance.per_second
 
   // No message vanishes.
   claim @owes(heard) or is_settled(heard, outcomes)
@@ -78,8 +94,18 @@ pub fn Fuser.add(edit self, heard: Message, edit outcomes: List<Outcome>) {
     outcomes == old outcomes + [:unused(heard, :late)] and identical(self, old self)
   }
 
+  // So does one that's too many. Only the others spend the allowance, whether or not they're
+  // copies.
+  claim if heard.time >= old @now and not (old self).will_use(heard) {
+    outcomes == old outcomes + [:unused(heard, :too_many)] and identical(self, old self)
+  }
+
+  claim if (old self).will_use(heard) {
+    @now == heard.time and @allowance.allowed == old @allowance.allowed + [heard]
+  }
+
   // A copy gets its reason, with the time of the copy that counted, and is never paired.
-  claim if heard.time >= old @now and not (old self).will_count(heard) {
+  claim if (old self).will_use(heard) and not (old self).will_count(heard) {
     identical(@pairing, old @pairing)
       and @history().size == (old self).history().size
       and any sent in (old self).history() {
@@ -118,6 +144,11 @@ pub fn Fuser.add(edit self, heard: Message, edit outcomes: List<Outcome>) {
     return
   }
 
+  if not @allowance.spend(heard) {
+    outcomes.push(:unused(heard, :too_many))
+    return
+  }
+
   @now = heard.time
   if @duplicates.add(heard) is some(earliest) {
     outcomes.push(:duplicate(heard, earliest))
@@ -136,5 +167,5 @@ pub fn Fuser.finish(edit self, edit outcomes: List<Outcome>) {
   claim every heard: Message { not @owes(heard) }
 
   @pairing.finish(edit outcomes)
-  self = Fuser.new(@duplicates.window, @per_second)
+  self = Fuser.new(@duplicates.window, @allowance.per_second)
 }

@@ -102,6 +102,31 @@ test "each repeat from a transmitter that stands still counts once" {
   ]) == "1+2, 3 heard at 2, 1+4, 5 heard at 3"
 }
 
+test "the allowance is for one receiver, from a whole second up to the next" {
+  lines: List<(Size, Text)> = [
+    (1, "a {even} 5"),
+    (2, "a {odd} 5.5"),
+    (1, "a {odd} 5.999999999"),
+    (1, "a {even} 6"),
+  ]
+
+  expect fuse(lines, per_second: 1) == "1+2, 3 too_many, 2+4"
+}
+
+test "a duplicate spends the allowance, and a late message doesn't" {
+  expect fuse([(1, "a {even} 5"), (2, "a {even} 5"), (2, "a {odd} 5")], per_second: 1)
+    == "2 heard at 5, 3 too_many, 1 no_partner"
+  expect fuse(
+    [(1, "a {even} 5.5"), (2, "a {odd} 5"), (2, "a {odd} 5.5"), (2, "a {odd} 5")],
+    per_second: 1,
+  ) == "2 late, 1+3, 4 late"
+}
+
+test "a message that's too many supersedes nothing, and makes nothing late" {
+  expect fuse([(1, "a {even} 5"), (1, "a {even} 5.9"), (2, "a {odd} 5.5")], per_second: 1)
+    == "2 too_many, 1+3"
+}
+
 // There are few of each thing, so that generated messages often meet. The second and third places
 // are on either side of a zone's edge.
 table Place | even: Str          | odd: Str {

@@ -245,6 +245,21 @@ test "a message that's one too many doesn't make another receiver's a duplicate"
   })
 }
 
+test "bad lines and times in the future don't spend the allowance, and keep their reasons" {
+  set_time_limit(120s)
+
+  on_machine(() => {
+    // The flood is read at first, when its time is too far ahead, and the pair when it no longer
+    // is.
+    time = Clock.now().seconds() + 60
+    flood = "x {even} {time}\nx even 1 131072 {time}\n".repeat(10_001)
+    decoder("north", [:stdout(flood), :sleep(1m), :stdout("a {odd} {time}\na {even} {time}\n")])
+    result = run_command("north")
+    expect result.stdout == "{time} a {place}\n" and not result.stderr.contains("too_many")
+    expect result.stderr.count("future_time") == 10_001 and result.stderr.count("17_bits") == 10_001
+  })
+}
+
 test "the others carry on when a decoder fails" {
   on_machine(() => {
     decoder("north", [:stdout("a {odd} 1\n")], code: 7)

@@ -7,6 +7,7 @@ import ./message { Message, Time }
 pub type Reason =
   | future_time  // Its receive time is ahead of this machine's clock by more than the wait.
   | late         // Messages with later receive times had already been used.
+  | too_many     // Its receiver had used up its allowance for that second of receive time.
   | superseded   // A newer one with the same flag came before the other half did.
   | no_partner   // The other half didn't come within ten seconds, or before the end.
 

@@ -46,6 +46,11 @@ grep -q 'the output is incomplete' log
 test "$(cat tracks)" = '2.5 a 52.257202 3.919373'
 grep -q 'reason="too_long" from="1:1"' log
 
+# Each message of a flood beyond the first 10,000 has its reason, and the other receiver is still used.
+"$PROGRAM" --wait 1h 'yes x even 1 1 2 | head -n 300000' 'cat north' > tracks 2> log
+test "$(cat tracks)" = '2.5 a 52.257202 3.919373'
+test "$(grep -c 'reason="too_many" from="1:' log)" = 290000
+
 # wait_for TEST...: waits up to twenty seconds for the test to pass.
 wait_for() {
   for _ in $(seq 200); do
