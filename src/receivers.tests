@@ -46,3 +46,30 @@ test "a flood whose times creep upward doesn't hold up the other receiver" {
   for round in 0..30 { replay.round(List.filled_by(20, at => round * 20 + at)) }
   expect replay.has_used_other()
 }
+
+// Times this many nanoseconds apart put at least three in every second.
+type FloodStep = Int where 0 <= it <= 333_333_333
+type Batch = Int where 1 <= it <= 15
+
+test "nor does any other flood, for much longer than the wait" (step: FloodStep, batch: Batch) {
+  var replay = Replay.new(per_second: 2)
+  for round in 0..30 {
+    expect round > 19 or not replay.has_used_other()
+    replay.round(List.filled_by(batch, at => (round * batch + at) * step))
+  }
+
+  expect replay.has_used_other()
+}
+
+test "a backlog is waited for however long it takes, even with bursts that are too many" (
+  bursts: List<Batch>,
+) {
+  // Each burst is read in less than the wait, and the second after it is within the allowance.
+  var replay = Replay.new(per_second: 2)
+  for at, size in bursts {
+    start = at * 2_000_000_000
+    for line in 1..=size { replay.round([start + line]) }
+    replay.round([start + 1_000_000_000])
+    expect not replay.has_used_other()
+  }
+}
