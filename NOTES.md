@@ -55,7 +55,8 @@
   hasn't been used, so it makes no other message late.
 - A receiver with 50,000 messages held is neither read nor waited for, until some have been used.
 - A receiver with unread output is waited for beyond `--wait`, but only while its times keep rising
-  and aren't late. One that's stuck repeating itself is treated as quiet.
+  and aren't late. One that's stuck repeating itself is treated as quiet. So is one that has sent
+  `too_many` in every second of its receive time, once that has gone on for as long as the wait.
 - A line is a copy if another receiver's line with the same id, flag and fields counted within the copy
   window before it, and this receiver hasn't reported that message yet. If several fit, it's a copy of
   the oldest. So the same content from the same receiver is a new message.

@@ -3,9 +3,12 @@
 //
 // A message is held until every receiver has printed a later one. A receiver may have heard
 // nothing, so the merge stops waiting for it after a while.
-import ./message { Message, Time }
+import ./message { Message, Time, second_of }
 
 type Limit = Size where it >= 1
+
+// A run of seconds of receive time, up to `second`, in each of which a receiver sent too many.
+data Flood { began: MonotonicTime, second: Int }
 
 data Source {
   // The time of its last message, and not its highest, so that one wrong time has no lasting
@@ -13,10 +16,11 @@ data Source {
   reached: Time = 0,
   // What `reached` was when this round of reading began.
   round_began_at: Time = 0,
-  // False once a round of reading has brought it no further, or only to a time that's late. A
-  // decoder that's stuck in a loop, or pours out old messages, always has more to read, and would
-  // otherwise be waited for forever.
+  // False once a round of reading has brought it no further, or only to a time that's late, or has
+  // brought more of a long flood. A decoder that's stuck in a loop, or pours out messages that
+  // can't be used, always has more to read, and would otherwise be waited for forever.
   may_have_more: Bool = false,
+  last_flood: Flood? = none,
   // How many of the held messages are its own.
   held: Size = 0,
 }
@@ -132,6 +136,23 @@ pub fn Merge.add(edit self, take heard: Message, now: MonotonicTime) {
   }
 
   @held.push(heard, comes_before)
+}
+
+// Call this when a message that has come out proves to be too many. A backlog may have a burst in
+// it, so the receiver is only taken to be quiet once its flood has lasted for the wait.
+pub fn Merge.note_too_many(edit self, heard: Message, now: MonotonicTime) {
+  claim @waiting() == (old self).waiting() and @has_streams_of(old self)
+
+  edit source = @sources.get(heard.origin.receiver) else return
+  second = second_of(heard.time)
+  began = if source.last_flood is some(flood) and second <= flood.second + 1 {
+    flood.began
+  } else {
+    now
+  }
+
+  source.last_flood = Flood { began, second }
+  if now - began >= @wait { source.may_have_more = false }
 }
 
 // Stops waiting for a receiver whose stream has ended.

@@ -282,6 +282,9 @@ fn Feed.publish_ready(edit self, now: MonotonicTime) {
     }
 
     @fuser.add(heard, edit outcomes)
+    if outcomes.last() is some(:unused(rejected, :too_many)) and rejected == heard {
+      @merge.note_too_many(heard, now)
+    }
   }
 
   report.publish(outcomes)

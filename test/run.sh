@@ -90,7 +90,17 @@ trap - EXIT
 test $status = 143
 test -e stopped
 
-# They get that time however the fuser ends, even while it's stuck on tracks that nobody reads.
+# They also come out while a decoder floods with times that creep upward, as if it were catching up.
+"$PROGRAM" --wait 200ms 'timeout 60 seq 100000000 999999999 | sed "s/^/x odd 0 0 1./"' 'cat north' \
+  > beside_flood 2> /dev/null &
+fuser=$!
+trap 'kill $fuser 2> /dev/null || true' EXIT
+wait_for grep -qs '^2.5 a ' beside_flood
+kill -TERM $fuser
+wait $fuser 2> /dev/null || true
+trap - EXIT
+
+# Decoders get time to clean up however the fuser ends, even while it's stuck on unread tracks.
 seq 20000 | sed 's/.*/a odd 74158 50194 &\na even 93000 51372 &/' > backlog
 mkfifo unread
 for signal in TERM KILL; do
