@@ -1,29 +1,11 @@
 # Notes
 
 ## Open questions
-- **What does a decoder print?** SPEC.md lists the fields but gives no format. We read one message
-  per line, as `ID even|odd LATITUDE LONGITUDE TIME`, with the two fields in decimal and the time in
-  Unix seconds. So "exactly 17 bits" means a value from 0 to 131071.
-- **Which encoding is it?** We take it to be airborne Compact Position Reporting (CPR), as in ADS-B.
-  The "latitude zone number" is then CPR's NL: the number of longitude zones at a latitude.
-- **How long do we wait for the earliest copy?** A live feed can't wait forever for a receiver that
-  may have heard nothing. We wait two seconds by default. A copy that comes after later messages
-  have been used is rejected as late, so the message counts at the earliest time that came in time.
-- **Is "within ten seconds" inclusive, and by which clock?** We say that it is, and use the receive
-  times that the decoders print.
-- **How long may a line be?** SPEC.md gives no limit, but without one a decoder that never ends its
-  line takes all the memory, and breaks rule 7. We allow 1 MiB, and log a longer line without its text.
-- **How long may a receiver take to catch up?** One that has unread output, with rising times that aren't
-  late, is waited for without limit. So a huge recording that starts beside a live receiver holds the
-  feed until it's been read. A limit would keep rule 7, but would make the rest of the backlog late.
-- **Should a time that's ahead be believed?** We believe it unless it's ahead of this machine's clock by
-  more than the wait. So a receiver whose clock is fast by nearly the wait makes slower receivers'
-  messages late, and in a replay one wrong time can make its own receiver's next ones late. The
-  alternative is to reject a time that's far from the other receivers', or from its neighbors.
-- **Should a position that jumps be refused?** A corrupted field can pass both of SPEC.md's checks, and
-  put a transmitter hundreds of km away, against rule 4. We print it. A speed limit would catch most.
-- **Should a log that can't be written stop the feed?** We carry on and exit with 0, though the reasons
-  of rule 6 are then lost.
+- **Is a runaway decoder that stays within its allowance a flood, or a receiver catching up?** One that
+  prints rising times from far in the past, as fast as it can but no more than 10,000 to the second, looks
+  just like a long recording. Rule 8 says that the others' positions keep coming, but a receiver may take
+  as long as it needs to catch up. We wait for it, so it holds the feed, though memory doesn't grow.
+  We only stop waiting for one that keeps sending `too_many`, which makes the rest of its backlog late.
 
 ## Rules that must always hold
 1. A position only comes from an even and an odd message of one transmitter that were received
@@ -39,6 +21,22 @@
 9. A message that's rejected for volume has its reason in the log.
 
 ## Other rules
+The owner has settled these:
+- The line format in README.md is right, so "exactly 17 bits" means a value from 0 to 131071.
+- The encoding is airborne CPR, and the "latitude zone number" is its NL.
+- A pair's ten seconds are inclusive, and go by the receive times that the decoders print.
+- The wait is two seconds by default. A message counts at the earliest time that came in time.
+- A line may have 1 MiB. A longer one is logged without its text.
+- A receiver may take as long as it needs to catch up.
+- A time that's ahead of this machine's clock by no more than the wait is believed, even if that makes
+  other messages late.
+- A log that can't be written doesn't stop the feed or change the exit code, though the reasons of
+  rules 6 and 9 are then lost.
+- A position that jumps is still printed, for now, though a corrupted field can so break rule 4.
+- Each decoder has to print in order of receive time. A line that's out of order may be `late`, whatever
+  the wait is.
+
+These are our own choices:
 - Ids are compared exactly, so `4ca2d6` and `4CA2D6` are different transmitters. An id may be any
   word of up to 64 bytes without control characters.
 - Blank lines are skipped, but count in line numbers. A last line needs no line ending if its decoder

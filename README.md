@@ -13,6 +13,9 @@ airborne Compact Position Reporting (CPR), as in ADS-B.
 the two fields are decimal numbers from 0 to 131071, and the time is in Unix seconds, with up to nine
 decimal places. It should flush each line, which `stdbuf -oL` makes most programs do.
 
+Each decoder has to print in order of receive time. A line that's out of order may be `late`, and raising
+`--wait` doesn't help. Sort a recording first, as in `'LC_ALL=C sort -s -n -k5,5 recording'`.
+
 **Standard output** has the tracks, as lines of `TIME ID LATITUDE LONGITUDE`, in order of time. The
 lines with one id are that transmitter's track. The example prints:
 
@@ -38,8 +41,9 @@ lines with one id are that transmitter's track. The example prints:
 | `not_utf8`, `not_five_words`, `bad_id`, `bad_flag`, `latitude_not_a_number`, `longitude_not_a_number`, `bad_time` | The line isn't in the format above |
 
 **`--wait DURATION`** is how long a message is held in case a quiet receiver heard an earlier one,
-and is `2s` by default. Raise it if you see `late` or `future_time`: it has to cover the decoders'
-delays and the differences between their clocks. To replay recordings, use a long one such as `1h`.
+and is `2s` by default. Raise it if you see `future_time`, or `late` from a decoder that prints in order:
+it has to cover the decoders' delays and the differences between their clocks. To replay sorted
+recordings, use a long one such as `1h`.
 
 **`--copy-window DURATION`** is how much later than the copy that counted another may be received,
 inclusive. It's `500ms` by default, and takes `0s` to `10s`. Raise it if the receivers' clocks disagree
@@ -79,8 +83,8 @@ crash. The other proofs are about runs that don't.
 - A message from before one that's been used is rejected as `late`, and changes nothing. So "earliest"
   means the earliest copy that came in time.
 - One that's in time is rejected as `too_many` exactly when its receiver has had 10,000 let through in
-  that whole second, and it changes nothing either. So no more than that count, or are remembered, for
-  any receiver and second. The number 10,000 is only tested.
+  that whole second, and it changes nothing either. So no more than that ever count, for any receiver
+  and second. The number 10,000 is only tested.
 - Any other message that leaves the merge is dropped as a `duplicate` exactly when the same content
   counted within the copy window before it, and its receiver hasn't reported that transmission yet. The
   time that's given as `earliest` is that of the copy that counted. Only a copy that counted is ever
@@ -104,9 +108,12 @@ crash. The other proofs are about runs that don't.
   unpaired messages are compared with a slow model on generated traffic, with times down to a nanosecond.
 - Reading the decoders and cutting their output into lines, the merge's waits, signals, exit codes and
   the text that's printed. These run on a simulated machine, where three decoders also print with
-  generated delays, and with real processes in test/run.sh.
-- That a receiver which is quiet, prints nonsense or late messages, repeats itself in a loop or dies
-  doesn't stop the others. NOTES.md's open questions have the ways in which one still can.
+  generated delays for a transmitter that moves or stands still, and with real processes in test/run.sh.
+- That a receiver which is quiet, prints nonsense or late messages, repeats itself in a loop, floods or
+  dies doesn't stop the others. NOTES.md's open question has the way in which one still can.
 - That a decoder is left unread when the merge asks, and that a line of over 1 MiB is skipped.
+- That memory stops growing in a flood. It takes the limits above, and that a half is forgotten after ten
+  seconds, which isn't proved. Measured by hand, it levels off at 20 MB for a decoder that's stuck on
+  one line, and at about 70 MB for one that fills every second with different 64-byte ids.
 - The whole program, on 500 moving transmitters and three receivers, in test/traffic.py. An hour of
-  that traffic is five million messages, which took 12 seconds and 19 MB.
+  that traffic is five million messages, which took 7 seconds and 13 MB.

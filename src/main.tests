@@ -182,6 +182,19 @@ test "a copy that misses the wait is late, and a longer wait lets it in" {
   })
 }
 
+test "a line that its decoder prints out of order is late, however long the wait" {
+  on_machine(() => {
+    decoder("north", [
+      :stdout("a {odd} 1\nb odd 1 1 3\nb odd 1 2 3.1\n"),
+      :sleep(100ms),
+      :stdout("a {even} 2.9\n"),
+    ])
+
+    result = run_command("--wait 1h north")
+    expect result.stdout == "" and result.stderr.contains(`reason="late" from="1:4"`)
+  })
+}
+
 test "a receiver that's far ahead is left unread until the other catches up, and loses nothing" {
   set_time_limit(120s)
 
