@@ -36,7 +36,7 @@ The owner has settled these:
 - Each decoder has to print in order of receive time. A line that's out of order may be `late`, whatever
   the wait is.
 
-These are our own choices:
+The rest:
 - Ids are compared exactly, so `4ca2d6` and `4CA2D6` are different transmitters. An id may be any
   word of up to 64 bytes without control characters.
 - Blank lines are skipped, but count in line numbers. A last line needs no line ending if its decoder
@@ -49,8 +49,8 @@ These are our own choices:
 - `no_partner` is logged once a message from more than ten seconds later is used, or at the end.
 - Messages with the same receive time are taken in order of receiver, and then of line, as long as no
   receiver has 50,000 of them.
-- A receiver's first 10,000 messages in a second are the first in that order. One that's `too_many`
-  hasn't been used, so it makes no other message late.
+- A receiver's first 10,000 messages in a second are the first by receive time, and then by line. One
+  that's `too_many` hasn't been used, so it makes no other message late.
 - A receiver with 50,000 messages held is neither read nor waited for, until some have been used.
 - A receiver with unread output is waited for beyond `--wait`, but only while its times keep rising
   and aren't late. One that's stuck repeating itself is treated as quiet. So is one that has sent

@@ -65,6 +65,7 @@ spec fn Fuser.will_count(self, heard: Message) -> Bool {
   @will_use(heard) and every sent in @history() { not is_copy(heard, sent, @copy_window()) }
 }
 
+// `per_second` is each receiver's allowance of messages, which only tests change.
 pub fn Fuser.new(copy_window: CopyWindow, per_second: Size = 10_000) -> Fuser {
   claim result.now == 0 and result.history().size == 0
   claim result.copy_window() == copy_window

@@ -1,7 +1,7 @@
 // The messages that a decoder prints, one on each line: ID even|odd LATITUDE LONGITUDE TIME
 must not panic
 
-// The limit is what bounds a message's size, wherever one is kept.
+// A transmitter's id. The limit bounds a message's size, wherever one is kept.
 pub type Id = Text where it.size <= 64
 
 // A latitude or longitude field, which has 17 bits.
