@@ -1,24 +1,29 @@
 # Notes
 
 ## Open questions
-- **Is a runaway decoder that stays within its allowance a flood, or a receiver catching up?** One that
-  prints rising times from far in the past, as fast as it can but no more than 10,000 to the second, looks
-  just like a long recording. Rule 8 says that the others' positions keep coming, but a receiver may take
-  as long as it needs to catch up. We wait for it, so it holds the feed, though memory doesn't grow.
-  We only stop waiting for one that keeps sending `too_many`, which makes the rest of its backlog late.
+None.
 
 ## Rules that must always hold
 1. A position only comes from an even and an odd message of one transmitter that were received
-   within ten seconds of each other and give the same latitude zone number.
+   within ten seconds of each other and give the same latitude zone number. The one exception is a
+   `single`, with `--max-speed`.
 2. A field that needs more than 17 bits is rejected, and is never cut down to fit.
 3. A latitude is always from -90 to 90 degrees, and a longitude from -180 to 180.
 4. A position is where the transmitter really was, to the precision of its message.
 5. A message that several receivers heard within the copy window counts once, at its earliest receive
    time, and one heard beyond the window is never dropped as its copy.
-6. No message vanishes: it's half of a printed position, or the log says why it isn't.
+6. No message vanishes: it's half of a printed position or a `single`, or the log says why it isn't.
 7. A receiver that goes quiet, prints nonsense or dies doesn't stop the feed from the others.
 8. However long one decoder floods, memory stops growing, and the other receivers' positions keep coming.
+   But a runaway decoder that looks like a recording catching up, with old, rising times that stay within
+   its allowance, is waited for. It holds the feed until it has caught up, though memory doesn't grow.
 9. A message that's rejected for volume has its reason in the log.
+10. With `--max-speed`, every line that isn't `new` is within reach of that transmitter's previous line,
+    and at most 60 seconds after it.
+11. A track only starts from two pairs that agree and share no message, so one corrupted message never
+    starts one far away.
+12. A `single` from an undamaged message is the very coordinate that the transmitter encoded, provided
+    that its track was true and it kept to the speed.
 
 ## Other rules
 The owner has settled these:
@@ -32,7 +37,13 @@ The owner has settled these:
   other messages late.
 - A log that can't be written doesn't stop the feed or change the exit code, though the reasons of
   rules 6 and 9 are then lost.
-- A position that jumps is still printed, for now, though a corrupted field can so break rule 4.
+- Without `--max-speed`, a position that jumps is printed, though a corrupted field can so break rule 4.
+  With it, an error that's within reach still can.
+- With `--max-speed`, a message that counts gives at most one line: `pair`, else `new`, else `single`.
+  Messages that don't count affect no track or candidate, and one that was a `jump` can still pair.
+- A `pair` or `new` line clears the candidate. Any other position that a pair gives replaces it, unless
+  the two pairs share a message.
+- Within a metre of the limit of reach, a position may be printed or not.
 - Each decoder has to print in order of receive time. A line that's out of order may be `late`, whatever
   the wait is.
 
@@ -46,6 +57,7 @@ The rest:
   position and its time are the newer half's.
 - A rejected pair's log line is the reason for both of its halves. Either may still be used in a
   later pair.
+- Two pairs share a message only if they have the same line. A repeat of its content is another message.
 - `no_partner` is logged once a message from more than ten seconds later is used, or at the end.
 - Messages with the same receive time are taken in order of receiver, and then of line, as long as no
   receiver has 50,000 of them.

@@ -43,7 +43,9 @@ lines with one id are that transmitter's track. The example prints:
 **`--wait DURATION`** is how long a message is held in case a quiet receiver heard an earlier one,
 and is `2s` by default. Raise it if you see `future_time`, or `late` from a decoder that prints in order:
 it has to cover the decoders' delays and the differences between their clocks. To replay sorted
-recordings, use a long one such as `1h`.
+recordings, use a long one such as `1h`. A receiver that's catching up is waited for however long it
+takes. So is a runaway decoder that looks like one, by printing old, rising times with no more than
+10,000 to the second: it holds the feed until it has caught up.
 
 **`--copy-window DURATION`** is how much later than the copy that counted another may be received,
 inclusive. It's `500ms` by default, and takes `0s` to `10s`. Raise it if the receivers' clocks disagree
@@ -110,7 +112,7 @@ crash. The other proofs are about runs that don't.
   the text that's printed. These run on a simulated machine, where three decoders also print with
   generated delays for a transmitter that moves or stands still, and with real processes in test/run.sh.
 - That a receiver which is quiet, prints nonsense or late messages, repeats itself in a loop, floods or
-  dies doesn't stop the others. NOTES.md's open question has the way in which one still can.
+  dies doesn't stop the others. The exception is a runaway decoder that looks like a recording catching up.
 - That a decoder is left unread when the merge asks, and that a line of over 1 MiB is skipped.
 - That memory stops growing in a flood. It takes the limits above, and that a half is forgotten after ten
   seconds, which isn't proved. Measured by hand, it levels off at 20 MB for a decoder that's stuck on
