@@ -171,6 +171,32 @@ pub fn decode(even: Fields, odd: Fields, newer: Parity) -> Position {
   }
 }
 
+// Returns the angle nearest to `reference` that has this field, going either way around the circle.
+fn locate_near(field: Field, zones: ZoneCount, reference: Longitude) -> Angle {
+  circle = zones * steps_per_zone
+  reference_steps = (reference.units * circle).floor_div(360_000_000)
+  zone = (reference_steps - field + steps_per_zone / 2).floor_div(steps_per_zone)
+  steps = zone.floor_mod(zones) * steps_per_zone + field
+  Angle { steps: if 2 * steps < circle { steps } else { steps - circle }, zones }
+}
+
+// Returns the position nearest to `reference` that one message gives by itself, or none if its
+// latitude is beyond a pole.
+pub fn decode_near(fields: Fields, parity: Parity, reference: Position) -> Position? {
+  claim never panics
+  claim if result is some(found) {
+    -90 <= found.latitude <= 90 and -180 <= found.longitude <= 180
+  }
+
+  fewer = if parity is :odd { 1 } else { 0 }
+  latitude = locate_near(fields.latitude, latitude_zones - fewer, reference.latitude)
+  if not latitude.is_latitude() { return none }
+
+  zones = max(zone_number(latitude) - fewer, 1)
+  longitude = locate_near(fields.longitude, zones, reference.longitude)
+  Position { latitude: latitude.degrees(), longitude: longitude.degrees() }
+}
+
 // Where a transmitter really was, in the steps that it rounds to before it sends a message.
 pub data Place { latitude: Angle, longitude: Angle }
 
@@ -223,4 +249,67 @@ pub proof fn pair_gives_true_place(
   b = odd_place.longitude
   turns = if are_close(a, b, -1) { -1 } else if are_close(a, b, 1) { 1 } else { 0 }
   locate_undoes_encoding(a, b, even.longitude, odd.longitude, turns)
+}
+
+// Whether `degrees` is less than half a zone from the angle, once that has gone `turns` times
+// around the circle.
+spec fn is_within_half_a_zone(degrees: Degrees, angle: Angle, turns: Int) -> Bool {
+  circle = angle.zones * 131_072
+  (degrees.units * circle - (angle.steps + turns * circle) * 360_000_000).abs()
+    < 65_536 * 360_000_000
+}
+
+// The same, across the date line if need be. As for a pair, any angle will do if there's one zone.
+spec fn is_near_angle(degrees: Degrees, angle: Angle) -> Bool {
+  angle.zones == 1
+    or is_within_half_a_zone(degrees, angle, -1)
+    or is_within_half_a_zone(degrees, angle, 0)
+    or is_within_half_a_zone(degrees, angle, 1)
+}
+
+// Whether a place on the globe is near enough to `reference` for one message to locate it. Half a
+// zone is over 300 km.
+pub spec fn is_near(place: Place, reference: Position) -> Bool {
+  is_on_the_globe(place.latitude)
+    and is_near_angle(reference.latitude, place.latitude)
+    and is_near_angle(reference.longitude, place.longitude)
+}
+
+proof fn locate_near_undoes_encoding(angle: Angle, field: Field, reference: Longitude) {
+  require field == angle.steps.floor_mod(131_072) and is_near_angle(reference, angle)
+
+  claim locate_near(field, angle.zones, reference) == angle
+
+  // The zone that's found is the angle's own, give or take a turn around the circle.
+  if angle.zones > 1 {
+    turns = if is_within_half_a_zone(reference, angle, -1) {
+      -1
+    } else if is_within_half_a_zone(reference, angle, 1) {
+      1
+    } else {
+      0
+    }
+
+    circle = angle.zones * 131_072
+    reference_steps = (reference.units * circle).floor_div(360_000_000)
+    own_zone = angle.steps.floor_div(131_072)
+    zone = own_zone + turns * angle.zones
+    prove -65_536 <= reference_steps - (angle.steps + turns * circle) < 65_536
+    prove (reference_steps - field + 65_536).floor_div(131_072) == zone
+    prove zone.floor_mod(angle.zones) == own_zone.floor_mod(angle.zones) by { cases angle.zones }
+  }
+}
+
+pub proof fn single_gives_true_place(
+  fields: Fields,
+  parity: Parity,
+  reference: Position,
+  place: Place,
+) {
+  require sends(place, parity, fields.latitude, fields.longitude) and is_near(place, reference)
+
+  claim decode_near(fields, parity, reference) is some(found) and is_at(found, place)
+
+  locate_near_undoes_encoding(place.latitude, fields.latitude, reference.latitude)
+  locate_near_undoes_encoding(place.longitude, fields.longitude, reference.longitude)
 }

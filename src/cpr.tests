@@ -112,3 +112,65 @@ test "a moving transmitter is found where it sent the newer half, all over the g
 }
 
 fn half_step(zones: Int) -> F64 { 180.0 / F64(zones * 131_072) }
+
+fn position_at(latitude: F64, longitude: F64) -> Position {
+  Position {
+    latitude: Degrees.units(whole(latitude * 1e6 + 0.5)),
+    longitude: Degrees.units(whole(longitude * 1e6 + 0.5)),
+  }
+}
+
+test "one message is located near a known position, as in The 1090 Megahertz Riddle" {
+  expect decode_near(
+    Fields { latitude: 93000, longitude: 51372 },
+    :even,
+    position_at(52.258, 3.918),
+  ) == Position { latitude: 52.257202, longitude: 3.919373 }
+}
+
+test "one message may be across the date line or on it, or at a pole" {
+  parity = each(Parity.all)
+  for (place, reference) in [
+    ((0.0, 180.0), position_at(0.1, 179.9)),
+    ((0.0, 180.0), position_at(-0.1, -179.9)),
+    ((50.0, -179.99), position_at(50.0, 179.99)),
+    ((50.0, 179.99), position_at(50.0, -180.0)),
+    ((90.0, 0.0), position_at(89.9, 180.0)),
+    ((-90.0, -90.0), position_at(-89.9, 90.0)),
+  ] {
+    expect decode_near(encode(place.0, place.1, parity).0, parity, reference)
+      == decode_at(place, place, parity)
+  }
+}
+
+test "one message gives no position beyond a pole" {
+  side = each(1.0, -1.0)
+  parity = each(Parity.all)
+  fields = encode(90.0001 * side, 0.0, parity).0
+  expect decode_near(fields, parity, position_at(89.9999 * side, 0.0)) is none
+}
+
+// The place that's this far from another, along the great circle that starts on this bearing.
+fn travel(from: (F64, F64), bearing: F64, metres: F64) -> Position {
+  (north, arc) = (from.0.to_radians(), metres / 6_371_000.0)
+  sine = north.sin() * arc.cos() + north.cos() * arc.sin() * bearing.cos()
+  turn = (bearing.sin() * arc.sin() * north.cos()).atan2(arc.cos() - north.sin() * sine)
+  position_at(
+    sine.asin().to_degrees(),
+    (from.1 + turn.to_degrees() + 180.0).floor_mod(360.0) - 180.0,
+  )
+}
+
+test "one message gives what a pair would, from as far away as the longest reach" {
+  parity = each(Parity.all)
+  for row in -899..=899 {
+    for longitude in [-179.9, F64(row) / 7.0, 179.9] {
+      place = (F64(row) / 10.0, longitude)
+      fields = encode(place.0, place.1, parity).0
+      for eighth in 0..8 {
+        reference = travel(place, F64(eighth) * pi / 4.0, 60_501.0)
+        expect decode_near(fields, parity, reference) == decode_at(place, place, parity)
+      }
+    }
+  }
+}
