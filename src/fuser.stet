@@ -153,9 +153,11 @@ pub fn Fuser.add(edit self, heard: Message, edit outcomes: List<Outcome>) {
   @now = heard.time
   if @duplicates.add(heard) is some(earliest) {
     outcomes.push(:duplicate(heard, earliest))
-  } else {
-    @pairing.add(heard, edit outcomes)
+    return
   }
+
+  pair = @pairing.add(heard, edit outcomes)
+  if take pair is some(fate) { outcomes.push(fate) }
 }
 
 // Call this when no more messages will come. It leaves the fuser as good as new.

@@ -40,3 +40,12 @@ pub spec fn Outcome.is_pair_of(self, older: Message, newer: Message) -> Bool {
     :duplicate(_, _) | :unused(_, _) => false
   }
 }
+
+// Whether this is the position or the refusal of some pair, whose newer half is the message.
+pub spec fn Outcome.is_pair_ending_in(self, heard: Message) -> Bool {
+  match self {
+    :decoded(found) => found.newer == heard
+    :refused(_, newer, _) => newer == heard
+    else => false
+  }
+}

@@ -50,20 +50,24 @@ pub fn Pairing.new() -> Pairing {
   Pairing {}
 }
 
-// Messages have to be added in order of receive time.
-pub fn Pairing.add(edit self, newer: Message, edit outcomes: List<Outcome>) {
-  claim (old outcomes).is_prefix_of(outcomes)
+// Returns the position or the refusal of the message's pair, or none if it has no partner. Reasons
+// for the halves that are given up on go in `outcomes`. Messages have to be added in order of
+// receive time.
+pub fn Pairing.add(edit self, newer: Message, edit outcomes: List<Outcome>) -> Outcome? {
+  claim only_adds_reasons(old outcomes, outcomes)
 
   // No message vanishes.
-  claim @owes(newer) or is_settled(newer, outcomes)
+  claim if result is some(pair) { pair.is_pair_ending_in(newer) } else { @owes(newer) }
   claim every heard: Message {
-    if (old self).owes(heard) { @owes(heard) or is_settled(heard, outcomes) }
+    if (old self).owes(heard) {
+      @owes(heard) or is_settled(heard, outcomes) or (result is some(pair) and pair.names(heard))
+    }
   }
 
   // No pair is missed, and no partner is forgotten until it's replaced or too old.
   claim every older: Message {
     if (old self).holds(older) and can_pair(older, newer) {
-      outcomes.size > (old outcomes).size and outcomes[outcomes.size - 1].is_pair_of(older, newer)
+      result is some(pair) and pair.is_pair_of(older, newer)
     }
   }
 
@@ -76,16 +80,12 @@ pub fn Pairing.add(edit self, newer: Message, edit outcomes: List<Outcome>) {
     }
   }
 
-  // Nothing is made up. A message gives at most one position, and is its newer half.
+  // Nothing is made up.
   claim every heard: Message {
     if @holds(heard) { heard == newer or (old self).holds(heard) }
   }
 
-  claim every at in (old outcomes).size..outcomes.size {
-    if outcomes[at] is :decoded(found) {
-      at == outcomes.size - 1 and found.newer == newer and (old self).holds(found.older)
-    }
-  }
+  claim if result is some(:decoded(found)) { (old self).holds(found.older) }
 
   @expire(newer.time, edit outcomes)
 
@@ -93,15 +93,15 @@ pub fn Pairing.add(edit self, newer: Message, edit outcomes: List<Outcome>) {
   other = Slot { ..slot, parity: if slot.parity is :even { :odd } else { :even } }
   empty(edit @latest, slot, :superseded, edit outcomes)
 
-  var was_paired = false
+  var pair: Outcome? = none
   if edit @latest.get(other) is some(partner) and are_halves(partner.message, newer) {
-    outcomes.push(decode(partner.message, newer))
+    pair = decode(partner.message, newer)
     partner.was_paired = true
-    was_paired = true
   }
 
-  @latest[slot] = Half { message: newer, was_paired }
+  @latest[slot] = Half { message: newer, was_paired: pair is not none }
   @filled.push_back((newer.time, slot))
+  pair
 }
 
 // Gives up on the messages that are still waiting for their other half.
