@@ -4,6 +4,8 @@ import ./duplicates { CopyWindow, Duplicates, Transmission, is_copy }
 import ./message { Message, Time, second_of }
 import ./outcome { Outcome, is_settled }
 import ./pairing { Pairing, can_pair, only_adds_reasons, share_a_slot }
+import ./reach { Speed }
+import ./tracks { Tracks }
 
 pub type Fuser {
   // The latest receive time so far. Time never runs backward for the stages below.
@@ -11,6 +13,8 @@ pub type Fuser {
   allowance: Allowance,
   duplicates: Duplicates,
   pairing: Pairing,
+  // This is none without --max-speed.
+  tracks: Tracks?,
 }
   claim @duplicates.now == @now and @allowance.second == second_of(@now)
   // No receiver can fill the stages below, which only keep messages that counted, and only until
@@ -66,7 +70,11 @@ spec fn Fuser.will_count(self, heard: Message) -> Bool {
 }
 
 // `per_second` is each receiver's allowance of messages, which only tests change.
-pub fn Fuser.new(copy_window: CopyWindow, per_second: Size = 10_000) -> Fuser {
+pub fn Fuser.new(
+  copy_window: CopyWindow,
+  per_second: Size = 10_000,
+  max_speed: Speed? = none,
+) -> Fuser {
   claim result.now == 0 and result.history().size == 0
   claim result.copy_window() == copy_window
   claim result.allowance.per_second == per_second and result.allowance.allowed.size == 0
@@ -76,6 +84,7 @@ pub fn Fuser.new(copy_window: CopyWindow, per_second: Size = 10_000) -> Fuser {
     allowance: Allowance.new(per_second),
     duplicates: Duplicates.new(copy_window),
     pairing: Pairing.new(),
+    tracks: max_speed.map(speed => Tracks.new(speed)),
   }
 }
 
@@ -157,7 +166,11 @@ pub fn Fuser.add(edit self, heard: Message, edit outcomes: List<Outcome>) {
   }
 
   pair = @pairing.add(heard, edit outcomes)
-  if take pair is some(fate) { outcomes.push(fate) }
+  if edit @tracks is some(following) {
+    following.add(heard, pair, edit outcomes)
+  } else if take pair is some(fate) {
+    outcomes.push(fate)
+  }
 }
 
 // Call this when no more messages will come. It leaves the fuser as good as new.
@@ -170,5 +183,5 @@ pub fn Fuser.finish(edit self, edit outcomes: List<Outcome>) {
   claim every heard: Message { not @owes(heard) }
 
   @pairing.finish(edit outcomes)
-  self = Fuser.new(@duplicates.window, @allowance.per_second)
+  self = Fuser.new(@duplicates.window, @allowance.per_second, @tracks?.max_speed)
 }

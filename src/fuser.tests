@@ -6,8 +6,13 @@ const odd = "odd 74158 50194"
 
 // Fuses lines that each come with their receiver's number. The result names messages by their
 // places in the list, from 1.
-fn fuse(lines: [(Size, Text)], window: CopyWindow = 0.5, per_second: Size = 10_000) -> Text {
-  var fuser = Fuser.new(window, per_second), outcomes = List<Outcome>()
+fn fuse(
+  lines: [(Size, Text)],
+  window: CopyWindow = 0.5,
+  per_second: Size = 10_000,
+  max_speed: Speed? = none,
+) -> Text {
+  var fuser = Fuser.new(window, per_second, max_speed), outcomes = List<Outcome>()
   for index, (receiver, line) in lines {
     fuser.add(message.parse(line, Origin { receiver, line: index + 1 }), edit outcomes)
   }
@@ -21,6 +26,9 @@ fn time_text(time: Seconds) -> Text { time.text().without_trailing_zeros() }
 fn summary(result: Outcome) -> Text {
   match result {
     :decoded(fix) => "{fix.older.origin.line}+{fix.newer.origin.line}"
+    :tracked(:pair(fix)) => "{fix.older.origin.line}+{fix.newer.origin.line} pair"
+    :tracked(:new(fix)) => "{fix.older.origin.line}+{fix.newer.origin.line} new"
+    :doubted(fix, why) => "{fix.older.origin.line}+{fix.newer.origin.line} {why.name}"
     :refused(older, newer, why) => "{older.origin.line}+{newer.origin.line} {why.name}"
     :duplicate(heard, earliest) => "{heard.origin.line} heard at {time_text(earliest)}"
     :unused(heard, why) => "{heard.origin.line} {why.name}"
@@ -125,6 +133,59 @@ test "a duplicate spends the allowance, and a late message doesn't" {
 test "a message that's too many supersedes nothing, and makes nothing late" {
   expect fuse([(1, "a {even} 5"), (1, "a {even} 5.9"), (2, "a {odd} 5.5")], per_second: 1)
     == "2 too_many, 1+3"
+}
+
+// The halves of a transmitter that stands still at 52.2 N, 3.9 E, and of one that's 700 km away.
+const here = ["even 91750 51118", "odd 72745 49698"]
+const there = ["even 8738 36482", "odd 122188 32185"]
+
+// One receiver's lines, with flags that alternate, for each place and time.
+fn visits(stops: [([Str; 2], Time)]) -> List<(Size, Text)> {
+  List.filled_by(stops.size, at => (1, "a {stops[at].0[at % 2]} {stops[at].1}"))
+}
+
+fn follow(stops: [([Str; 2], Time)]) -> Text { fuse(visits(stops), max_speed: 400) }
+
+test "a track starts from two pairs that share no message" {
+  expect follow([(here, 1), (here, 2), (here, 3), (here, 4), (here, 5)])
+    == "1+2 unconfirmed, 2+3 unconfirmed, 3+4 new, 4+5 pair"
+}
+
+test "a pair that has either half of the candidate's doesn't confirm it" {
+  lines: List<(Size, Text)> = [
+    (1, "a {here[0]} 1"),
+    (1, "a {here[1]} 2"),
+    (1, "a {here[1]} 3"),
+    (1, "a {here[0]} 4"),
+  ]
+  expect fuse(lines, max_speed: 400) == "1+2 unconfirmed, 1+3 unconfirmed, 3+4 new"
+}
+
+test "a candidate lasts exactly 60 seconds" {
+  expect follow([(here, 1), (here, 2), (here, 61), (here, 62)]) == "1+2 unconfirmed, 3+4 new"
+  expect follow([(here, 1), (here, 2), (here, 61), (here, 62.000000001)])
+    == "1+2 unconfirmed, 3+4 unconfirmed"
+}
+
+test "a pair that doesn't agree with the candidate replaces it" {
+  expect follow([(here, 1), (here, 2), (there, 20), (there, 21), (here, 40), (here, 41)])
+    == "1+2 unconfirmed, 3+4 unconfirmed, 5+6 unconfirmed"
+}
+
+test "messages that don't count confirm nothing" {
+  lines: List<(Size, Text)> = [
+    (1, "a {even} 1"),
+    (1, "a {odd} 1"),
+    (2, "a {even} 1.1"),
+    (2, "a {odd} 1.1"),
+    (1, "a {even} 1.2"),
+    (1, "a {odd} 1.2"),
+    (3, "a {even} 0.5"),
+    (3, "a {odd} 0.5"),
+  ]
+
+  expect fuse(lines, per_second: 2, max_speed: 400)
+    == "1+2 unconfirmed, 3 heard at 1, 4 heard at 1, 5 too_many, 6 too_many, 7 late, 8 late"
 }
 
 // There are few of each thing, so that generated messages often meet. The second and third places

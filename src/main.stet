@@ -1,10 +1,11 @@
-// fuser [--wait DURATION] [--copy-window DURATION] DECODER...
+// fuser [--wait DURATION] [--copy-window DURATION] [--max-speed SPEED] DECODER...
 //
 // Runs each receiver's decoder, and prints one feed of positions.
 import cli
 import io
 import sockets
 import ./message { Seconds }
+import ./reach { Speed }
 import ./receivers
 
 // Merges compact position messages from several receivers, and prints where each transmitter is.
@@ -12,12 +13,14 @@ data Options {
   decoders: Commands,  // a shell command that prints lines of: ID even|odd LATITUDE LONGITUDE TIME
   wait: Wait = 2s,  // how long to hold a message, in case a slower receiver heard an earlier one
   copy_window: Window = 500ms,  // how much later another receiver may hear the same message
+  max_speed: Speed?,  // follow each track, and refuse jumps beyond this many metres a second
 }
 
 Options is cli.Cli {
   decoders as "DECODER"
   wait as "--wait DURATION"
   copy_window as "--copy-window DURATION"
+  max_speed as "--max-speed SPEED"
 }
 
 type Commands = List<Text> where it.size > 0
@@ -26,7 +29,9 @@ type Window = Duration where 0s <= it <= 10s, "has to be from 0s to 10s"
 
 fn fuse(options: Options) -> u8 {
   copy_window = Seconds.units(options.copy_window.micros() * 1000)
-  all_succeeded = receivers.run(options.decoders, options.wait, copy_window) catch e {
+  all_succeeded = receivers.run(
+    options.decoders, options.wait, copy_window, options.max_speed,
+  ) catch e {
     // A reader that goes away, as `head` does, gets the exit code that shells expect.
     if e.reason is :closed { return 141 }
     return io.report(3, "fuser: the output is incomplete: {e}")

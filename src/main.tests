@@ -382,6 +382,71 @@ test "a copy window that isn't from 0s to 10s is a wrong command line" {
   })
 }
 
+// Runs one decoder that prints these lines, with --max-speed.
+fn run_at_speed(speed: Int, lines: Str) -> CommandResult {
+  decoder("north", [:stdout(lines)])
+  run_command("--max-speed {speed} north")
+}
+
+test "one corrupted message doesn't start a track" {
+  on_machine(() => {
+    lines = """
+      a even 91750 51118 1
+      a odd 72745 57890 2
+      a even 91750 51118 3
+      a odd 72745 49698 4
+      a even 91750 51118 5
+      a odd 72745 49698 6
+
+      """
+    expect run_at_speed(400, lines) == CommandResult {
+      stdout: "6 a 52.200002 3.899990 new\n",
+      stderr: """
+        info: decoder finished receiver=1
+        warn: pair rejected reason="unconfirmed" from="1:2" id="a" received="2" partner="1:1"
+        warn: pair rejected reason="unconfirmed" from="1:3" id="a" received="3" partner="1:2"
+        warn: pair rejected reason="unconfirmed" from="1:4" id="a" received="4" partner="1:3"
+        warn: pair rejected reason="unconfirmed" from="1:5" id="a" received="5" partner="1:4"
+
+        """,
+    }
+  })
+}
+
+test "two pairs that agree replace a track that's far away" {
+  on_machine(() => {
+    result = run_at_speed(400, """
+      a even 91750 51118 1
+      a odd 72745 49698 2
+      a even 91750 51118 3
+      a odd 72745 49698 4
+      a even 8738 36482 20
+      a odd 122188 32185 21
+      a even 8738 36482 22
+      a odd 122188 32185 23
+      a even 8782 36482 24
+      """)
+    expect result.exit_code == 0 and result.stdout == """
+      4 a 52.200002 3.899990 new
+      23 a 48.399989 11.799967 new
+      24 a 48.402008 11.800021 pair
+
+      """
+    expect result.stderr.contains(
+      `pair rejected reason="jump" from="1:6" id="a" received="21" partner="1:5"`
+    )
+  })
+}
+
+test "a speed is a whole number from 1 to 1000, and anything else is a wrong command line" {
+  speed = each("0", "1001", "-1", "400.5", "400.0", "4e2", "0x10", "1_000", "400m", "fast", "")
+  on_machine(() => {
+    result = run_command("--max-speed={speed} north")
+    expect result.exit_code == 2 and result.stdout == "" and result.stderr.contains("--max-speed")
+    expect run_at_speed(1, "").exit_code == 0 and run_at_speed(1000, "").exit_code == 0
+  })
+}
+
 test "a wrong command line exits with 2" {
   on_machine(() => {
     expect run_command("").exit_code == 2

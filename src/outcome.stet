@@ -2,6 +2,7 @@
 import ./cpr
 import ./fix { Fix }
 import ./message { Message, Time }
+import ./reach { Point }
 
 // Why a message wasn't part of any pair.
 pub type Reason =
@@ -11,15 +12,44 @@ pub type Reason =
   | superseded   // A newer one with the same flag came before the other half did.
   | no_partner   // The other half didn't come within ten seconds, or before the end.
 
+// A line of a track, with --max-speed.
+pub type Step =
+  | pair(Fix)  // It's within reach of the track.
+  | new(Fix)   // It's within reach of the candidate, and starts a track.
+
+// The message that the line is printed for.
+pub fn Step.message(self) -> read Message {
+  match self {
+    :pair(found) | :new(found) => found.newer
+  }
+}
+
+pub fn Step.point(self) -> Point {
+  position = match self {
+    :pair(found) | :new(found) => found.position
+  }
+
+  Point { position, time: @message().time }
+}
+
+// Why a pair's position isn't printed, with --max-speed.
+pub type Doubt =
+  | jump         // It's out of reach of the track.
+  | unconfirmed  // There's no track, and it doesn't start one.
+
+// With --max-speed, a pair that has a position is `tracked` or `doubted`, in place of `decoded`.
 pub type Outcome =
   | decoded(Fix)
+  | tracked(Step)
+  | doubted(Fix, Doubt)
   | refused(older: Message, newer: Message, cpr.Refusal)
   | duplicate(Message, earliest: Time)
   | unused(Message, Reason)
 
 pub spec fn Outcome.names(self, heard: Message) -> Bool {
   match self {
-    :decoded(found) => found.older == heard or found.newer == heard
+    :decoded(found) | :tracked(:pair(found) | :new(found)) | :doubted(found, _) =>
+      found.older == heard or found.newer == heard
     :refused(older, newer, _) => older == heard or newer == heard
     :duplicate(dropped, _) => dropped == heard
     :unused(lone, _) => lone == heard
@@ -31,10 +61,11 @@ pub spec fn is_settled(heard: Message, outcomes: [Outcome]) -> Bool {
   any fate in outcomes { fate.names(heard) }
 }
 
-// Whether this is the pair's position, or its refusal if it has none.
+// Whether this is the pair's position, printed or not, or its refusal if it has none.
 pub spec fn Outcome.is_pair_of(self, older: Message, newer: Message) -> Bool {
   match self {
-    :decoded(found) => found.older == older and found.newer == newer
+    :decoded(found) | :tracked(:pair(found) | :new(found)) | :doubted(found, _) =>
+      found.older == older and found.newer == newer
     :refused(first, second, _) =>
       first == older and second == newer and not fix.has_position(older, newer)
     :duplicate(_, _) | :unused(_, _) => false

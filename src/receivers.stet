@@ -9,6 +9,7 @@ import ./fuser { Fuser }
 import ./merge { Merge }
 import ./message { Flaw, Message, Origin }
 import ./outcome { Outcome, is_settled }
+import ./reach { Speed }
 import ./report
 
 // How long a decoder has to release its radio, between SIGTERM and SIGKILL.
@@ -58,20 +59,20 @@ spec fn Feed.reads_all(self) -> Bool {
 
 // Runs the shell commands until they've all ended, or the task is canceled. Returns false if any of
 // them failed, and fails if the tracks can't be written.
-pub fn run(commands: [Text], wait: Duration, copy_window: CopyWindow) -> Bool {
+pub fn run(commands: [Text], wait: Duration, copy_window: CopyWindow, max_speed: Speed?) -> Bool {
   // No message vanishes, even after a signal.
   claim if succeeds {
     every heard: Message { not was_parsed(heard) or is_reported(heard) }
   }
 
-  // Tracks only come from decoded pairs.
+  // Tracks only come from the fuser's outcomes.
   claim never uses Stdout except [report.publish]
 
   var feed = Feed {
     decoders: Children<Size>.new(0),  // They're sent no input.
     readers: Map(),
     merge: Merge.new(commands.size, wait),
-    fuser: Fuser.new(copy_window),
+    fuser: Fuser.new(copy_window, max_speed: max_speed),
   }
 
   for index, command in commands {

@@ -3,17 +3,23 @@ import exec
 import io
 import logging
 import tasks
-import ./fix { Fix }
+import ./cpr { Position }
 import ./message { Flaw, Message, Origin, Time }
-import ./outcome { Outcome, Reason }
+import ./outcome { Outcome, Reason, Step }
 
 fn label(origin: Origin) -> Text { "{origin.receiver}:{origin.line}" }
 
 fn time_text(time: Time) -> Text { time.text().without_trailing_zeros() }
 
-fn track_line(found: Fix) -> Text {
-  place = found.position
-  "{time_text(found.newer.time)} {found.newer.content.transmitter} {place.latitude} {place.longitude}\n"
+fn track_line(heard: Message, place: Position, ending: Str) -> Text {
+  "{time_text(heard.time)} {heard.content.transmitter} {place.latitude} {place.longitude}{ending}"
+}
+
+fn step_line(step: Step) -> Text {
+  track_line(step.message(), step.point().position, match step {
+    :pair(_) => " pair\n"
+    :new(_) => " new\n"
+  })
 }
 
 pub fn log_bad_line(line: [u8], origin: Origin, flaw: Flaw) {
@@ -58,28 +64,34 @@ pub fn log_unused(heard: Message, why: Reason) {
   logging.warn("message rejected", rejection(why.name, heard))
 }
 
+fn log_pair(older: Message, newer: Message, reason: Str) {
+  claim logging.warn.calls.size == 1
+
+  var fields = rejection(reason, newer)
+  fields.push(("partner", "{label(older.origin)}"))
+  logging.warn("pair rejected", fields)
+}
+
 pub fn publish(outcomes: [Outcome]) {
   // Each position is printed once, in order, and every other outcome gets a line in the log.
   claim if succeeds {
-    io.printed() == outcomes.flat_map(fate => if fate is :decoded(found) {
-      track_line(found).bytes
-    } else {
-      []
+    io.printed() == outcomes.flat_map(fate => match fate {
+      :decoded(found) => track_line(found.newer, found.position, "\n").bytes
+      :tracked(step) => step_line(step).bytes
+      else => []
     })
   }
 
   claim logging.warn.calls.size + logging.info.calls.size
-    == outcomes.count(fate => fate is not :decoded(_))
+    == outcomes.count(fate => not (fate is :decoded(_) | :tracked(_)))
 
   var tracks = ""
   for fate in outcomes {
     match fate {
-      :decoded(found) => tracks.add(track_line(found))
-      :refused(older, newer, why) => {
-        var fields = rejection(why.name, newer)
-        fields.push(("partner", "{label(older.origin)}"))
-        logging.warn("pair rejected", fields)
-      }
+      :decoded(found) => tracks.add(track_line(found.newer, found.position, "\n"))
+      :tracked(step) => tracks.add(step_line(step))
+      :doubted(found, why) => log_pair(found.older, found.newer, why.name)
+      :refused(older, newer, why) => log_pair(older, newer, why.name)
       :duplicate(heard, earliest) => {
         var fields = rejection("duplicate", heard)
         fields.push(("earliest", "{time_text(earliest)}"))
