@@ -1,5 +1,5 @@
 // A decoded position, with the pair that it came from. Only this module can make one, and nothing
-// else is printed as a track, so the rules for a pair are stated here.
+// else is printed as a track but a `single`, so the rules for a pair are stated here.
 must not panic
 
 import ./cpr { Fields, Place, Position }
@@ -75,4 +75,19 @@ pub fn Fix.decode(older: Message, newer: Message) -> Fix {
   }
 
   Fix { older, newer, position }
+}
+
+// Returns the position nearest to `track` that the message gives by itself, unless that's beyond a
+// pole.
+pub fn locate_single(heard: Message, track: Position) -> Position? {
+  cpr.decode_near(fields(heard), heard.content.parity, track)
+}
+
+// A single is where the transmitter really was, if that's within half a zone of its track.
+pub proof fn single_is_true(heard: Message, track: Position, place: Place) {
+  require was_sent_from(heard, place) and cpr.is_near(place, track)
+
+  claim locate_single(heard, track) is some(position) and cpr.is_at(position, place)
+
+  cpr.single_gives_true_place(fields(heard), heard.content.parity, track, place)
 }

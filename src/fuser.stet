@@ -167,7 +167,9 @@ pub fn Fuser.add(edit self, heard: Message, edit outcomes: List<Outcome>) {
 
   pair = @pairing.add(heard, edit outcomes)
   if edit @tracks is some(following) {
-    following.add(heard, pair, edit outcomes)
+    is_lone = pair is none
+    has_outcome = following.add(heard, pair, edit outcomes)
+    if is_lone and has_outcome { @pairing.settle(heard) }
   } else if take pair is some(fate) {
     outcomes.push(fate)
   }

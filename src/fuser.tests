@@ -28,6 +28,7 @@ fn summary(result: Outcome) -> Text {
     :decoded(fix) => "{fix.older.origin.line}+{fix.newer.origin.line}"
     :tracked(:pair(fix)) => "{fix.older.origin.line}+{fix.newer.origin.line} pair"
     :tracked(:new(fix)) => "{fix.older.origin.line}+{fix.newer.origin.line} new"
+    :tracked(:single(heard, _)) => "{heard.origin.line} single"
     :doubted(fix, why) => "{fix.older.origin.line}+{fix.newer.origin.line} {why.name}"
     :refused(older, newer, why) => "{older.origin.line}+{newer.origin.line} {why.name}"
     :duplicate(heard, earliest) => "{heard.origin.line} heard at {time_text(earliest)}"
@@ -170,6 +171,34 @@ test "a candidate lasts exactly 60 seconds" {
 test "a pair that doesn't agree with the candidate replaces it" {
   expect follow([(here, 1), (here, 2), (there, 20), (there, 21), (here, 40), (here, 41)])
     == "1+2 unconfirmed, 3+4 unconfirmed, 5+6 unconfirmed"
+}
+
+// The fates of the messages that come after a track has started here, at 4 seconds.
+fn follow_on(stops: [([Str; 2], Time)]) -> Text {
+  start: List<([Str; 2], Time)> = [(here, 1), (here, 2), (here, 3), (here, 4)]
+  follow(start + stops).trim_prefix("1+2 unconfirmed, 2+3 unconfirmed, 3+4 new, ")
+}
+
+test "a track lasts exactly 60 seconds from its last line, even a single" {
+  expect follow_on([(here, 64), (here, 124)]) == "5 single, 6 single"
+  expect follow_on([(here, 64.000000001)]) == "5 no_partner"
+  expect follow_on([(there, 50), (here, 64.000000001)]) == "5 jump, 6 no_partner"
+}
+
+test "a single or a jump gets no second reason, and can still be a partner" {
+  expect follow_on([(here, 20), (here, 21)]) == "5 single, 5+6 pair"
+  expect follow_on([(there, 20), (there, 21)]) == "5 jump, 5+6 jump"
+
+  lines = visits([(here, 1), (here, 2), (here, 3), (here, 4)])
+    + [(1, "a {here[0]} 20"), (1, "a {there[0]} 21"), (1, "a {here[0]} 22")]
+  expect fuse(lines, max_speed: 400).ends_with("3+4 new, 5 single, 6 jump, 7 single")
+}
+
+test "a pair clears the candidate, and a single doesn't" {
+  expect follow_on([(there, 15), (there, 16), (here, 27), (here, 38), (there, 49), (there, 50)])
+    == "5 jump, 5+6 jump, 7 single, 8 single, 9 jump, 9+10 new"
+  expect follow_on([(there, 15), (there, 16), (here, 27), (here, 28), (there, 49), (there, 50)])
+    == "5 jump, 5+6 jump, 7 single, 7+8 pair, 9 jump, 9+10 jump"
 }
 
 test "messages that don't count confirm nothing" {

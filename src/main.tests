@@ -438,6 +438,169 @@ test "two pairs that agree replace a track that's far away" {
   })
 }
 
+test "a track goes on by pairs and singles, from the copies that count" {
+  on_machine(() => {
+    decoder("north", [
+      :stdout("""
+        a even 91750 51118 1
+        a odd 72788 49698 2
+        a even 91838 51118 3
+        a odd 72874 49698 4.2
+        a even 91925 51118 5
+        a even 92799 51118 25.3
+
+        """),
+    ])
+    decoder("south", [
+      :stdout("""
+        a odd 72788 49698 2.1
+        a even 91838 51118 3.1
+        a odd 72874 49698 4
+        a even 92799 51118 25
+
+        """),
+    ])
+    result = run_command("--max-speed 400 north south")
+    expect result.exit_code == 0 and result.stdout == """
+      4 a 52.206007 3.899990 new
+      5 a 52.207993 3.899994 pair
+      25 a 52.248001 3.899994 single
+
+      """
+    expect result.stderr.count("unconfirmed") == 2 and not result.stderr.contains("no_partner")
+  })
+}
+
+test "each transmitter's track and candidate last 60 seconds" {
+  on_machine(() => {
+    decoder("north", [
+      :stdout("""
+        a even 45875 76022 1
+        a odd 58218 20972 2
+        a even 45875 76022 3
+        a odd 58218 20972 4
+        a odd 56070 20972 64
+        a odd 53922 20972 124.000000001
+
+        """),
+    ])
+    decoder("south", [
+      :stdout("""
+        b even 100489 101581 1
+        c even 100489 101581 1
+        b odd 85707 128451 2
+        c odd 85707 128451 2
+        b even 102673 101581 61
+        c even 102673 101581 61
+        b odd 87855 128451 62
+        c odd 87855 128451 62.000000001
+
+        """),
+    ])
+    result = run_command("--max-speed 400 north south")
+    expect result.exit_code == 0 and result.stdout == """
+      4 a -33.899991 151.200027 new
+      62 b 40.700016 -73.799973 new
+      64 a -33.999986 151.200027 single
+
+      """
+    expect result.stderr.contains(`reason="no_partner" from="1:6"`)
+  })
+}
+
+test "a corrupted message is a jump, and the good half of its next pair is a single" {
+  on_machine(() => {
+    result = run_at_speed(400, """
+      a even 91750 51118 1
+      a odd 72745 49698 2
+      a even 91750 51118 3
+      a odd 72745 49698 4
+      a even 91750 59310 5
+      a odd 72788 49698 6
+      a even 91838 51118 7
+      a odd 72831 49698 8
+      a even 91838 59310 9
+
+      """)
+    expect result.exit_code == 0 and result.stdout == """
+      4 a 52.200002 3.899990 new
+      6 a 52.202004 3.899990 single
+      7 a 52.204010 3.899994 pair
+      8 a 52.204005 3.899990 pair
+
+      """
+    expect result.stderr.count(`pair rejected reason="jump"`) == 3
+    expect not result.stderr.contains("message rejected")
+  })
+}
+
+test "singles carry a track over a zone's edge and the date line" {
+  on_machine(() => {
+    result = run_at_speed(400, """
+      a even 97627 36409 1
+      a odd 93815 29127 2
+      a even 97627 36409 3
+      a odd 93815 29127 4
+      a even 97692 29127 5
+      a odd 93923 21845 6
+      b even 10923 65328 11
+      b odd 17294 130868 12
+      b even 10923 65328 13
+      b odd 17294 130868 14
+      b odd 17294 408 30
+
+      """)
+    expect result.exit_code == 0 and result.stdout == """
+      4 a 10.468993 19.999995 new
+      5 a 10.471985 19.999995 single
+      6 a 10.474021 19.999984 pair
+      14 b -17.500010 179.989995 new
+      30 b -17.500010 -179.979989 single
+
+      """
+    expect result.stderr.contains(`reason="different_zones" from="1:5"`)
+  })
+}
+
+test "reach is the same to the north and to the east" {
+  on_machine(() => {
+    result = run_at_speed(100, """
+      a even 10923 105586 1
+      b even 10923 105586 1
+      c even 10923 105586 1
+      d even 10923 105586 1
+      a odd 119967 101945 2
+      b odd 119967 101945 2
+      c odd 119967 101945 2
+      d odd 119967 101945 2
+      a even 10923 105586 3
+      b even 10923 105586 3
+      c even 10923 105586 3
+      d even 10923 105586 3
+      a odd 119967 101945 4
+      b odd 119967 101945 4
+      c odd 119967 101945 4
+      d odd 119967 101945 4
+      a odd 120448 101945 24
+      b odd 120453 101945 24
+      c odd 119967 102408 24
+      d odd 119967 102414 24
+
+      """)
+    expect result.exit_code == 0 and result.stdout == """
+      4 a 60.499987 10.000011 new
+      4 b 60.499987 10.000011 new
+      4 c 60.499987 10.000011 new
+      4 d 60.499987 10.000011 new
+      24 a 60.522378 10.000011 single
+      24 c 60.499987 10.045428 single
+
+      """
+    expect result.stderr.contains(`message rejected reason="jump" from="1:18" id="b" received="24"`)
+    expect result.stderr.count("message rejected") == 2
+  })
+}
+
 test "a speed is a whole number from 1 to 1000, and anything else is a wrong command line" {
   speed = each("0", "1001", "-1", "400.5", "400.0", "4e2", "0x10", "1_000", "400m", "fast", "")
   on_machine(() => {

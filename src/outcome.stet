@@ -1,5 +1,5 @@
 // What becomes of a message. Each one is named by at least one outcome.
-import ./cpr
+import ./cpr { Position }
 import ./fix { Fix }
 import ./message { Message, Time }
 import ./reach { Point }
@@ -11,25 +11,29 @@ pub type Reason =
   | too_many     // Its receiver had used up its allowance for that second of receive time.
   | superseded   // A newer one with the same flag came before the other half did.
   | no_partner   // The other half didn't come within ten seconds, or before the end.
+  | jump         // It had no partner, and was out of reach of its track.
 
 // A line of a track, with --max-speed.
 pub type Step =
-  | pair(Fix)  // It's within reach of the track.
-  | new(Fix)   // It's within reach of the candidate, and starts a track.
+  | pair(Fix)                  // It's within reach of the track.
+  | new(Fix)                   // It's within reach of the candidate, and starts a track.
+  | single(Message, Position)  // The message alone gives it, within reach of the track.
 
 // The message that the line is printed for.
 pub fn Step.message(self) -> read Message {
   match self {
     :pair(found) | :new(found) => found.newer
+    :single(heard, _) => heard
   }
 }
 
 pub fn Step.point(self) -> Point {
-  position = match self {
+  place = match self {
     :pair(found) | :new(found) => found.position
+    :single(_, position) => position
   }
 
-  Point { position, time: @message().time }
+  Point { position: place, time: @message().time }
 }
 
 // Why a pair's position isn't printed, with --max-speed.
@@ -52,11 +56,11 @@ pub spec fn Outcome.names(self, heard: Message) -> Bool {
       found.older == heard or found.newer == heard
     :refused(older, newer, _) => older == heard or newer == heard
     :duplicate(dropped, _) => dropped == heard
-    :unused(lone, _) => lone == heard
+    :tracked(:single(lone, _)) | :unused(lone, _) => lone == heard
   }
 }
 
-// Whether the message is half of a position, or has a reason why it isn't.
+// Whether the message is half of a position or a single, or has a reason why it isn't.
 pub spec fn is_settled(heard: Message, outcomes: [Outcome]) -> Bool {
   any fate in outcomes { fate.names(heard) }
 }
@@ -68,7 +72,7 @@ pub spec fn Outcome.is_pair_of(self, older: Message, newer: Message) -> Bool {
       found.older == older and found.newer == newer
     :refused(first, second, _) =>
       first == older and second == newer and not fix.has_position(older, newer)
-    :duplicate(_, _) | :unused(_, _) => false
+    :tracked(:single(_, _)) | :duplicate(_, _) | :unused(_, _) => false
   }
 }
 

@@ -7,7 +7,7 @@ import ./outcome { Outcome, Reason, is_settled }
 data Slot { transmitter: Text, parity: Parity }
 
 // A half stays available after it's been paired, so that every new message gives a position.
-data Half { message: Message, was_paired: Bool }
+data Half { message: Message, has_outcome: Bool }
 
 pub type Pairing {
   latest: Map<Slot, Half> = Map(),
@@ -32,7 +32,7 @@ spec fn is_held(heard: Message, latest: Map<Slot, Half>) -> Bool {
 }
 
 spec fn is_owed(heard: Message, latest: Map<Slot, Half>) -> Bool {
-  latest.get(slot_of(heard)) is some(half) and half.message == heard and not half.was_paired
+  latest.get(slot_of(heard)) is some(half) and half.message == heard and not half.has_outcome
 }
 
 pub spec fn share_a_slot(a: Message, b: Message) -> Bool { slot_of(a) == slot_of(b) }
@@ -96,12 +96,24 @@ pub fn Pairing.add(edit self, newer: Message, edit outcomes: List<Outcome>) -> O
   var pair: Outcome? = none
   if edit @latest.get(other) is some(partner) and are_halves(partner.message, newer) {
     pair = decode(partner.message, newer)
-    partner.was_paired = true
+    partner.has_outcome = true
   }
 
-  @latest[slot] = Half { message: newer, was_paired: pair is not none }
+  @latest[slot] = Half { message: newer, has_outcome: pair is not none }
   @filled.push_back((newer.time, slot))
   pair
+}
+
+// Notes that a message has had its outcome without a partner. It stays available as one.
+pub fn Pairing.settle(edit self, lone: Message) {
+  proved require @holds(lone)
+  claim not @owes(lone)
+  claim every heard: Message { @holds(heard) == (old self).holds(heard) }
+  claim every heard: Message { heard == lone or @owes(heard) == (old self).owes(heard) }
+
+  slot = Slot { transmitter: lone.content.transmitter, parity: lone.content.parity }
+  edit half = @latest.get(slot) else panic("the message is held")
+  half.has_outcome = true
 }
 
 // Gives up on the messages that are still waiting for their other half.
@@ -156,7 +168,7 @@ fn empty(edit latest: Map<Slot, Half>, slot: Slot, reason: Reason, edit outcomes
     latest.get(key) == if key == slot { none } else { (old latest).get(key) }
   }
 
-  if latest.swap_remove(slot) is some(half) and not half.was_paired {
+  if latest.swap_remove(slot) is some(half) and not half.has_outcome {
     outcomes.push(:unused(half.message, reason))
   }
 }

@@ -19,6 +19,7 @@ fn step_line(step: Step) -> Text {
   track_line(step.message(), step.point().position, match step {
     :pair(_) => " pair\n"
     :new(_) => " new\n"
+    :single(_, _) => " single\n"
   })
 }
 

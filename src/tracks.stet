@@ -35,14 +35,34 @@ pub type Tracks {
 pub fn Tracks.new(max_speed: Speed) -> Tracks { Tracks { max_speed } }
 
 // Takes each message that counts, in order of receive time, with what its pair gave, if it has one.
-pub fn Tracks.add(edit self, heard: Message, take pair: Outcome?, edit outcomes: List<Outcome>) {
+// Returns false if there's nothing to say of it yet, since it has neither a partner nor a track.
+pub fn Tracks.add(
+  edit self,
+  heard: Message,
+  take pair: Outcome?,
+  edit outcomes: List<Outcome>,
+) -> Bool {
   @sweep(heard.time)
   track = @track_for(heard)
-  match take pair {
-    some(:decoded(found)) => outcomes.push(@judge(found, track))
-    some(refusal) => outcomes.push(refusal)
-    none => {}
+  has_partner = pair is not none
+  if take pair is some(fate) {
+    outcomes.push(match take fate {
+      :decoded(found) => @judge(found, track)
+      refusal => refusal
+    })
+
+    if outcomes.last() is some(:tracked(_)) { return true }
   }
+
+  last = track else return has_partner
+  if fix.locate_single(heard, last.position) is some(position)
+      and is_within_reach(last, Point { position, time: heard.time }, @max_speed) {
+    outcomes.push(@move_to(:single(heard, position)))
+  } else if not has_partner {
+    outcomes.push(:unused(heard, :jump))
+  }
+
+  true
 }
 
 fn Tracks.track_for(self, heard: Message) -> Point? {
@@ -71,7 +91,7 @@ fn Tracks.judge(edit self, take found: Fix, track: Point?) -> Outcome {
 fn Tracks.move_to(edit self, take step: Step) -> Outcome {
   id = step.message().content.transmitter
   @latest[id] = step.point()
-  _ = @candidates.swap_remove(id)
+  if step is not :single(_, _) { _ = @candidates.swap_remove(id) }
   :tracked(step)
 }
 

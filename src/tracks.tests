@@ -1,5 +1,3 @@
-import ./message { Content }
-
 fn pair_at(id: Str, time: Time, line: Size) -> Fix {
   older = message.parse("{id} even 91750 51118 {time}", Origin { receiver: 1, line })
   newer = message.parse("{id} odd 72745 49698 {time}", Origin { receiver: 1, line: line + 1 })
@@ -13,7 +11,7 @@ test "tracks and candidates are forgotten, however many transmitters come and go
     // One transmitter gets a track, and the other only a candidate.
     for at, id in ["a{second}", "a{second}", "b{second}"] {
       found = pair_at(id, Seconds(second), second * 6 + at * 2)
-      tracks.add(found.newer, :decoded(found), edit outcomes)
+      _ = tracks.add(found.newer, :decoded(found), edit outcomes)
     }
 
     expect min(second, 60) < tracks.latest.size <= 71
