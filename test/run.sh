@@ -51,6 +51,16 @@ grep -q 'reason="too_long" from="1:1"' log
 test "$(cat tracks)" = '2.5 a 52.257202 3.919373'
 test "$(grep -c 'reason="too_many" from="1:' log)" = 290000
 
+# The most that one receiver can have followed: its whole allowance, in new 64-byte ids, for longer than
+# a track lasts. Each id sends four messages, and so starts a track.
+awk 'BEGIN {
+  for (n = 0; n < 800000; n++)
+    printf "%064d %s %d\n", n / 4, n % 2 ? "odd 72745 49698" : "even 91750 51118", n / 10000
+}' > crowd
+"$PROGRAM" --max-speed 400 'cat crowd' > tracks 2> /dev/null
+test "$(grep -c ' 52.200002 3.899990 new$' tracks)" = 200000
+test "$(wc -l < tracks)" = 200000
+
 # wait_for TEST...: waits up to twenty seconds for the test to pass.
 wait_for() {
   for _ in $(seq 200); do

@@ -37,9 +37,23 @@ def to_ms(seconds):
     return round(float(seconds) * 1000)
 
 
+def is_same(a, b):
+    return abs(a[0] - b[0]) < 6e-7 and abs((a[1] - b[1] + 180) % 360 - 180) < 6e-7
+
+
+def metres_between(a, b):
+    def vector(place):
+        north, east = map(math.radians, place)
+        return math.cos(north) * math.cos(east), math.cos(north) * math.sin(east), math.sin(north)
+
+    return 2 * 6_371_000 * math.asin(math.dist(vector(a), vector(b)) / 2)
+
+
 rng = random.Random(1)
 heard = [[], [], []]
 positions = {}
+sent = {}  # Every message that counts, with or without a partner.
+truth = {}  # Every line, even a copy.
 copies = crossings = 0
 for number in range(TRANSMITTERS):
     name = f"{number:06X}"
@@ -58,9 +72,11 @@ for number in range(TRANSMITTERS):
                 time = START_MS + tick * 500 + number + rng.randrange(200)
                 lines.append((time, f"{name} {('even', 'odd')[odd]} {north} {east} {time / 1000:.3f}\n"))
                 times.append(time)
+                truth[time, name] = position
         if not times:
             continue
         copies += len(times) - 1
+        sent[min(times), name] = position
         latest[odd] = (min(times), zones)
         other = latest[1 - odd]
         if other and min(times) - other[0] <= 10_000:
@@ -69,25 +85,78 @@ for number in range(TRANSMITTERS):
             else:
                 crossings += 1
 
-for receiver, lines in enumerate(heard):
-    with open(f"heard{receiver}", "w") as file:
-        file.writelines(line for _, line in sorted(lines))
 
-# One decoder starts well after the others, which then have to wait for it.
-decoders = ["cat heard0", "cat heard1", "sleep 1; cat heard2"]
-run = subprocess.run([os.environ["PROGRAM"], "--wait", "1m", *decoders], capture_output=True, text=True)
-assert run.returncode == 0, run.stderr[-1000:]
+def fuse(*options):
+    for receiver, lines in enumerate(heard):
+        with open(f"heard{receiver}", "w") as file:
+            file.writelines(line for _, line in sorted(lines))
 
+    # One decoder starts well after the others, which then have to wait for it.
+    decoders = ["cat heard0", "cat heard1", "sleep 1; cat heard2"]
+    command = [os.environ["PROGRAM"], "--wait", "1m", *options, *decoders]
+    run = subprocess.run(command, capture_output=True, text=True)
+    assert run.returncode == 0, run.stderr[-1000:]
+    return run
+
+
+run = fuse()
 tracks = [line.split() for line in run.stdout.splitlines()]
 keys = [(to_ms(time), name) for time, name, _, _ in tracks]
 assert sorted(keys) == sorted(positions), "each pair gives one position, at its earliest time"
 assert all(a[0] <= b[0] for a, b in zip(keys, keys[1:])), "the feed is in order of time"
 for key, (_, _, latitude, longitude) in zip(keys, tracks):
-    assert abs(float(latitude) - positions[key][0]) < 6e-7, key
-    assert abs((float(longitude) - positions[key][1] + 180) % 360 - 180) < 6e-7, key
+    assert is_same((float(latitude), float(longitude)), positions[key]), key
 
 reasons = re.findall(r'reason="(\w+)"', run.stderr)
 assert set(reasons) == {"duplicate", "different_zones", "no_partner", "superseded"}
 assert reasons.count("duplicate") == copies
 assert reasons.count("different_zones") == crossings
 print(f"{sum(map(len, heard))} messages gave {len(tracks)} positions")
+
+
+def follow():
+    """Returns the lines that --max-speed gives, and checks their reach."""
+    lines, previous = [], {}
+    for line in fuse("--max-speed", "400").stdout.splitlines():
+        time, name, latitude, longitude, word = line.split()
+        time, place = to_ms(time), (float(latitude), float(longitude))
+        then, before = previous.get(name, (None, None))
+        if word != "new":
+            assert word in ("pair", "single") and 0 <= time - then <= 60_000, line
+            assert metres_between(before, place) <= 501 + 0.4 * (time - then), line
+        lines.append(((time, name), place, word))
+        previous[name] = (time, place)
+    return lines
+
+
+# The transmitters keep to the speed, so every line is true, and none is missed while there's a track.
+lines = follow()
+words = {key: word for key, _, word in lines}
+assert len(words) == len(lines) and all(is_same(place, sent[key]) for key, place, _ in lines)
+printed_at = {}
+for time, name in sorted(sent):
+    if time - printed_at.get(name, 0) <= 60_000:
+        assert words.get((time, name)) == ("pair" if (time, name) in positions else "single"), (time, name)
+    if (time, name) in words:
+        printed_at[name] = time
+assert all(f"{number:06X}" in printed_at for number in range(TRANSMITTERS) if number % 4)
+print(f"with --max-speed, they gave {len(lines)}, of which {list(words.values()).count('single')} were singles")
+
+# Flip one bit of a field in one line of every 1,000. A damaged copy counts as a message of its own.
+damaged = set()
+for received in heard:
+    for at in range(0, len(received), 1000):
+        time, line = received[at]
+        parts = line.split()
+        field = rng.choice((2, 3))
+        parts[field] = str(int(parts[field]) ^ (1 << rng.randrange(17)))
+        received[at] = (time, " ".join(parts) + "\n")
+        damaged.add((time, parts[0]))
+
+lines_with_damage = follow()
+for key, place, word in lines_with_damage:
+    assert key in damaged or is_same(place, truth[key]), (key, word)
+assert len(lines_with_damage) > 0.99 * len(lines)
+worst = max(metres_between(place, truth[key]) for key, place, _ in lines_with_damage)
+assert worst < 11_000, worst
+print(f"with {len(damaged)} damaged lines, the worst position was {worst:.0f} m off")
