@@ -2,7 +2,7 @@
 import ./allowance { Allowance }
 import ./duplicates { CopyWindow, Duplicates, Transmission, is_copy }
 import ./message { Message, Time, second_of }
-import ./outcome { Outcome, is_settled }
+import ./outcome { Outcome, ends_with_pair, is_settled, last_step }
 import ./pairing { Pairing, can_pair, only_adds_reasons, share_a_slot }
 import ./reach { Speed }
 import ./tracks { Tracks }
@@ -33,6 +33,12 @@ pub type Fuser {
   // The latest with each id and flag stays available for ten seconds.
   claim every at, sent in @history() {
     if is_latest(at, @history()) and @now <= sent.counted.time + 10 { @pairing.holds(sent.counted) }
+  }
+  // A candidate only comes from earliest copies too.
+  claim if @tracks is some(following) {
+    following.now <= @now and every found in following.doubted {
+      @has_counted(found.older) and @has_counted(found.newer)
+    }
   }
 
 spec fn count_from(receiver: Size, second: Int, history: [Transmission]) -> Int {
@@ -77,6 +83,8 @@ pub fn Fuser.new(
 ) -> Fuser {
   claim result.now == 0 and result.history().size == 0
   claim result.copy_window() == copy_window
+  claim result.tracks?.max_speed == max_speed
+  claim if result.tracks is some(following) { following.steps.size == 0 }
   claim result.allowance.per_second == per_second and result.allowance.allowed.size == 0
 
   Fuser {
@@ -117,6 +125,7 @@ pub fn Fuser.add(edit self, heard: Message, edit outcomes: List<Outcome>) {
   // A copy gets its reason, with the time of the copy that counted, and is never paired.
   claim if (old self).will_use(heard) and not (old self).will_count(heard) {
     identical(@pairing, old @pairing)
+      and identical(@tracks, old @tracks)
       and @history().size == (old self).history().size
       and any sent in (old self).history() {
         is_copy(heard, sent, @copy_window())
@@ -134,19 +143,45 @@ pub fn Fuser.add(edit self, heard: Message, edit outcomes: List<Outcome>) {
     if (old self).will_count(heard)
         and is_latest(at, (old self).history())
         and can_pair(sent.counted, heard) {
-      outcomes.size > (old outcomes).size
-        and outcomes[outcomes.size - 1].is_pair_of(sent.counted, heard)
+      ends_with_pair(old outcomes, outcomes, sent.counted, heard)
     }
   }
 
   // Both halves of a position are earliest copies, and each is the newer half of at most one.
   claim every at in (old outcomes).size..outcomes.size {
-    if outcomes[at] is :decoded(found) {
+    if outcomes[at].printed_pair() is some(found) {
       at == outcomes.size - 1
         and found.newer == heard
         and (old self).will_count(heard)
         and (old self).has_counted(found.older)
     }
+  }
+
+  // With a speed, every line is a track's, and a message gives at most one. Without one, no line
+  // is.
+  claim (@tracks is none) == (old @tracks is none)
+  claim every at in (old outcomes).size..outcomes.size {
+    match outcomes[at] {
+      :decoded(_) => @tracks is none
+      :tracked(step) => @tracks is not none
+        and at == outcomes.size - 1
+        and step.message() == heard
+        and (old self).will_count(heard)
+      :doubted(_, _) => @tracks is not none
+      else => true
+    }
+  }
+
+  // Each line keeps the rules, given all the lines before it, and a message that's within reach
+  // gives one.
+  claim if old @tracks is some(before) and @tracks is some(after) {
+    line = last_step(old outcomes, outcomes)
+    before.records(line, after)
+      and if line is some(step) {
+        before.allows(step)
+      } else {
+        not ((old self).will_count(heard) and before.can_locate(heard))
+      }
   }
 
   if heard.time < @now {

@@ -84,3 +84,27 @@ pub spec fn Outcome.is_pair_ending_in(self, heard: Message) -> Bool {
     else => false
   }
 }
+
+// The pair whose position this prints, if it does.
+pub spec fn Outcome.printed_pair(self) -> Fix? {
+  match self {
+    :decoded(found) | :tracked(:pair(found) | :new(found)) => found
+    else => none
+  }
+}
+
+// The line of a track that the new outcomes end with, if they do.
+pub spec fn last_step(before: [Outcome], after: [Outcome]) -> Step? {
+  if after.size > before.size and after[after.size - 1] is :tracked(step) { step } else { none }
+}
+
+// Whether the new outcomes end with this pair's, which may have a single after it.
+pub spec fn ends_with_pair(
+  before: [Outcome],
+  after: [Outcome],
+  older: Message,
+  newer: Message,
+) -> Bool {
+  at = after.size - if last_step(before, after) is some(:single(_, _)) { 2 } else { 1 }
+  at >= before.size and after[at].is_pair_of(older, newer)
+}
