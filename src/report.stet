@@ -23,6 +23,15 @@ fn step_line(step: Step) -> Text {
   })
 }
 
+// Returns the outcome's line of output, which is empty if it goes in the log.
+fn printed_line(fate: Outcome) -> Text {
+  match fate {
+    :decoded(found) => track_line(found.newer, found.position, "\n")
+    :tracked(step) => step_line(step)
+    :doubted(_, _) | :refused(_, _, _) | :duplicate(_, _) | :unused(_, _) => ""
+  }
+}
+
 pub fn log_bad_line(line: [u8], origin: Origin, flaw: Flaw) {
   claim logging.warn called
 
@@ -76,11 +85,7 @@ fn log_pair(older: Message, newer: Message, reason: Str) {
 pub fn publish(outcomes: [Outcome]) {
   // Each position is printed once, in order, and every other outcome gets a line in the log.
   claim if succeeds {
-    io.printed() == outcomes.flat_map(fate => match fate {
-      :decoded(found) => track_line(found.newer, found.position, "\n").bytes
-      :tracked(step) => step_line(step).bytes
-      else => []
-    })
+    io.printed() == outcomes.flat_map(fate => printed_line(fate).bytes)
   }
 
   claim logging.warn.calls.size + logging.info.calls.size
@@ -88,9 +93,9 @@ pub fn publish(outcomes: [Outcome]) {
 
   var tracks = ""
   for fate in outcomes {
+    tracks.add(printed_line(fate))
     match fate {
-      :decoded(found) => tracks.add(track_line(found.newer, found.position, "\n"))
-      :tracked(step) => tracks.add(step_line(step))
+      :decoded(_) | :tracked(_) => {}
       :doubted(found, why) => log_pair(found.older, found.newer, why.name)
       :refused(older, newer, why) => log_pair(older, newer, why.name)
       :duplicate(heard, earliest) => {
