@@ -1,7 +1,11 @@
 # Notes
 
 ## Open questions
-None.
+- **Should a pair confirm a track if, at the given speed, its halves may be over 5 km apart?** Such a pair
+  decodes a whole zone away, with no message damaged, and the next but one is wrong in the same way. So a
+  transmitter at 800 m/s that's heard every 8 seconds gets a `new` track about 670 km off with
+  `--max-speed 1000`, against rule 4. We follow the ticket, since those positions are printed without the
+  option too. It can't happen at up to about 500 m/s.
 
 ## Rules that must always hold
 1. A position only comes from an even and an odd message of one transmitter that were received

@@ -32,6 +32,8 @@ lines with one id are that transmitter's track. The example prints:
 | `superseded` | A newer message with the same flag came before the other half did |
 | `different_zones` | The pair's halves give different latitude zone numbers |
 | `latitude_out_of_range` | The pair gives a latitude beyond a pole |
+| `jump` | With `--max-speed`, the pair's position is out of reach of the track. Or the message has no partner, and is out of reach by itself |
+| `unconfirmed` | With `--max-speed`, there's no track, and the pair's position doesn't start one |
 | `late` | Messages with later receive times had already been used |
 | `future_time` | Its time is ahead of this machine's clock by more than the wait |
 | `too_many` | Its receiver already had 10,000 messages in that whole second of receive time. Duplicates count toward that, but bad lines and `late` or `future_time` messages don't |
@@ -56,6 +58,33 @@ Pairs have ten seconds either way.
 It runs until every decoder has ended, or until Ctrl-C. It exits with 0, with 1 if a decoder failed,
 with 2 for a wrong command line, or with 3 if the tracks couldn't be written.
 
+## Following tracks
+**`--max-speed SPEED`** refuses positions that a transmitter couldn't have reached, and locates messages
+that have no partner. SPEED is in whole metres a second, from 1 to 1000. Use 400 for aircraft.
+
+A transmitter's *track* is then its last printed position, and its *candidate* is one position that a
+pair gave but that wasn't printed. Each lasts 60 seconds of receive time, inclusive. A position is *within
+reach* of an earlier one if they're at most 500 metres apart, plus SPEED times the seconds between them,
+along a great circle on a sphere of radius 6,371 km.
+
+A message gives at most one line, whose fifth word is the first of these that applies:
+
+| Word | Meaning |
+|-|-|
+| `pair` | Its pair gives a position within reach of the track |
+| `new` | Its pair gives a position within reach of the candidate, and shares no message with the candidate's pair. The track starts here, replacing any old one |
+| `single` | The message alone gives a position within reach of the track. Of the places that have its flag and fields, that's the nearest in latitude, and then in longitude |
+
+A rejected pair is logged even if its newer half is then printed as a `single`. Neither a `single` nor a
+message that was a `jump` is later logged as `no_partner` or `superseded`.
+
+It has limits:
+- A track starts a few messages later, at the fourth at best, since it takes two pairs.
+- An error within reach goes unnoticed. Reach grows in a gap, to 24.5 km after a minute at a speed of 400.
+- Too low a speed loses good positions.
+- Two pairs that are wrong in the same way start a track in the wrong place. That can happen to a
+  transmitter that moves over 5 km between the halves of its pairs.
+
 ## What's proved
 `stet prove` checks all of these, so the gate does too. Parsing and decoding are proved never to
 crash. The other proofs are about runs that don't.
@@ -64,15 +93,30 @@ crash. The other proofs are about runs that don't.
 - An accepted field is the whole number that the line had, and fits in 17 bits. An accepted id has at
   most 64 bytes. No line can crash the parser. That good lines are accepted, with the right id, flag and
   time, is only tested.
-- Every position comes from an even and an odd message of one transmitter, received within ten
-  seconds of each other, that give the same zone number. The table of zone numbers is only tested,
-  against the standard's formula.
-- Such a pair gives a position unless one of its latitudes is beyond a pole.
-- A decoded latitude is from -90 to 90, and a longitude from -180 to 180. No pair of messages can
-  make decoding break that or crash.
-- A position is the very coordinate that the transmitter encoded in the newer half, to the nearest
-  millionth of a degree, provided that it moved less than about 5 km between the halves. CPR can't
+- Every position but a `single` comes from an even and an odd message of one transmitter, received
+  within ten seconds of each other, that give the same zone number. The table of zone numbers is only
+  tested, against the standard's formula.
+- Such a pair gives a position unless one of its latitudes is beyond a pole. Without `--max-speed`,
+  it's always printed.
+- A decoded latitude is from -90 to 90, and a longitude from -180 to 180. No pair or single message
+  can make decoding break that or crash.
+- A pair's position is the very coordinate that the transmitter encoded in the newer half, to the
+  nearest millionth of a degree, provided that it moved less than about 5 km between the halves. CPR can't
   detect a larger move or a corrupted field, which may give a wrong position.
+
+**Tracks, with `--max-speed`**
+
+The measurement of reach is only tested, against a second formula, and these take it as given.
+- Every line that isn't `new` is within reach of that transmitter's previous line, and at most 60
+  seconds after it.
+- A `new` line's pair is within reach of another pair of that transmitter, from at most 60 seconds before,
+  and the two share no message. All four messages counted.
+- A `single` from an undamaged message is the very coordinate that the transmitter encoded, provided that
+  it was less than half a zone from its track in latitude and in longitude. That the longest reach, 60.5 km,
+  is always less than that is only tested.
+- A message that counts gives at most one line. It does give one if, by itself, it's within reach of a
+  previous line that's at most 60 seconds old. One that doesn't count changes no track or candidate.
+- When a message counts, no track or candidate from more than 70 seconds before it is still kept.
 
 **Counting once, at the earliest time**
 - The merge lets the earliest message that it holds go first, and only once every running decoder has
@@ -96,9 +140,9 @@ crash. The other proofs are about runs that don't.
 
 **No message vanishes**
 - By the end of a run, even after a signal, every message that was parsed has been handed to the report
-  as half of a position or with a reason. That holds unless the tracks couldn't be written, or the
-  program is killed first, as it is four seconds after a signal. A log that can't be written isn't
-  noticed.
+  as half of a position, as a `single` or with a reason. That holds unless the tracks couldn't be
+  written, or the program is killed first, as it is four seconds after a signal. A log that can't be
+  written isn't noticed.
 - The report prints each position once, in the order it's given them, and logs one line for each
   reason. Nothing else writes to standard output while the decoders run.
 - The proof starts at a whole line, which is parsed or logged unless it's blank, and ends before the
@@ -108,14 +152,20 @@ crash. The other proofs are about runs that don't.
 - Which messages are rejected as `future_time`, and so never reach the merge.
 - Which reason an unpaired message or a refused pair gets. Duplicates, partners and the reasons for
   unpaired messages are compared with a slow model on generated traffic, with times down to a nanosecond.
+- Which pair is the candidate, that one which agrees with it does start a track, and which are logged as
+  `jump` or `unconfirmed`. Every outcome with `--max-speed` is compared with a slow model of tracks.
 - Reading the decoders and cutting their output into lines, the merge's waits, signals, exit codes and
   the text that's printed. These run on a simulated machine, where three decoders also print with
   generated delays for a transmitter that moves or stands still, and with real processes in test/run.sh.
 - That a receiver which is quiet, prints nonsense or late messages, repeats itself in a loop, floods or
-  dies doesn't stop the others. The exception is a runaway decoder that looks like a recording catching up.
+  dies doesn't stop the others. The exception is a runaway decoder that looks like a recording
+  catching up.
 - That a decoder is left unread when the merge asks, and that a line of over 1 MiB is skipped.
 - That memory stops growing in a flood. It takes the limits above, and that a half is forgotten after ten
   seconds, which isn't proved. Measured by hand, it levels off at 20 MB for a decoder that's stuck on
-  one line, and at about 70 MB for one that fills every second with different 64-byte ids.
+  one line, and at about 70 MB for one that fills every second with different 64-byte ids. With
+  `--max-speed`, that's about 110 MB if each id leaves a candidate.
 - The whole program, on 500 moving transmitters and three receivers, in test/traffic.py. An hour of
-  that traffic is five million messages, which took 7 seconds and 13 MB.
+  that traffic is five million messages, which took about 10 seconds and 13 MB, with or without
+  `--max-speed`. The script also flips a bit in one line of 1,000. Over that hour, the worst position
+  with `--max-speed 400` was 1.3 km off.
