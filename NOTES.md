@@ -3,7 +3,7 @@
 ## Open questions
 - **Should a pair confirm a track if, at the given speed, its halves may be over 5 km apart?** Such a pair
   decodes a whole zone away, with no message damaged, and the next but one is wrong in the same way. So a
-  transmitter at 800 m/s that's heard every 8 seconds gets a `new` track about 670 km off with
+  transmitter at 800 m/s that's heard every 8 seconds gets a `new` track nearly 700 km off with
   `--max-speed 1000`, against rule 4. We follow the ticket, since those positions are printed without the
   option too. It can't happen at up to about 500 m/s.
 
