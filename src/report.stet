@@ -25,6 +25,11 @@ fn step_line(step: Step) -> Text {
 
 // Returns the outcome's line of output, which is empty if it goes in the log.
 fn printed_line(fate: Outcome) -> Text {
+  // `publish` and its claim both call this, so it has claims of its own.
+  claim if fate is :decoded(found) { result == track_line(found.newer, found.position, "\n") }
+  claim if fate is :tracked(step) { result == step_line(step) }
+  claim fate is :decoded(_) | :tracked(_) or result.is_empty()
+
   match fate {
     :decoded(found) => track_line(found.newer, found.position, "\n")
     :tracked(step) => step_line(step)
