@@ -1,11 +1,13 @@
 # Notes
 
 ## Open questions
-- **Should a pair confirm a track if, at the given speed, its halves may be over 5 km apart?** Such a pair
-  decodes a whole zone away, with no message damaged, and the next but one is wrong in the same way. So a
-  transmitter at 800 m/s that's heard every 8 seconds gets a `new` track nearly 700 km off with
-  `--max-speed 1000`, against rule 4. We follow the ticket, since those positions are printed without the
-  option too. It can't happen at up to about 500 m/s.
+- **With `--every` and `--max-speed`, should rule 10 go by printed lines, or by the track's positions,
+  printed or not?** The ticket prints each position that's due with its usual fifth word. But after some
+  were left out, it may be out of reach of the previous line, or over 60 seconds after it: a `new` that's
+  left out would give a `pair` 700 km from the line before. The ticket doesn't name rule 10, so we keep it,
+  and depart from the ticket for just those positions. Such a `pair` is printed as `new`, though its track
+  started earlier. Such a `single` is left out as `thinned`, since by rule 1 a `new` needs a pair. So a
+  transmitter that then only gives singles has no line until its next pair.
 
 ## Rules that must always hold
 1. A position only comes from an even and an odd message of one transmitter that were received
@@ -13,7 +15,8 @@
    `single`, with `--max-speed`.
 2. A field that needs more than 17 bits is rejected, and is never cut down to fit.
 3. A latitude is always from -90 to 90 degrees, and a longitude from -180 to 180.
-4. A position is where the transmitter really was, to the precision of its message.
+4. A position is where the transmitter really was, to the precision of its message, provided that it
+   moved less than about 5 km between a pair's halves.
 5. A message that several receivers heard within the copy window counts once, at its earliest receive
    time, and one heard beyond the window is never dropped as its copy.
 6. No message vanishes: it's half of a printed position or a `single`, or the log says why it isn't.
@@ -28,6 +31,8 @@
     starts one far away.
 12. A `single` from an undamaged message is the very coordinate that the transmitter encoded, provided
     that its track was true and it kept to the speed.
+13. A transmitter's lines are at least `--every` apart, by receive time.
+14. A position that `--every` leaves out has its reason in the log.
 
 ## Other rules
 The owner has settled these:
@@ -43,13 +48,15 @@ The owner has settled these:
   rules 6 and 9 are then lost.
 - Without `--max-speed`, a position that jumps is printed, though a corrupted field can so break rule 4.
   With it, an error that's within reach still can.
+- Two pairs that are wrong in the same way, from beyond rule 4's limit, may start a track.
 - With `--max-speed`, a message that counts gives at most one line: `pair`, else `new`, else `single`.
   Messages that don't count affect no track or candidate, and one that was a `jump` can still pair.
-- A `pair` or `new` line clears the candidate. Any other position that a pair gives replaces it, unless
-  the two pairs share a message.
+- A `pair` or `new` position clears the candidate, even if it's `thinned`. Any other position that a pair
+  gives replaces it, unless the two pairs share a message.
 - Within a metre of the limit of reach, a position may be printed or not.
 - Each decoder has to print in order of receive time. A line that's out of order may be `late`, whatever
   the wait is.
+- A position that's `thinned` is never printed later, and its halves get no `no_partner` or `superseded`.
 
 The rest:
 - Ids are compared exactly, so `4ca2d6` and `4CA2D6` are different transmitters. An id may be any
