@@ -29,6 +29,7 @@ fn summary(result: Outcome) -> Text {
     :tracked(:pair(fix)) => "{fix.older.origin.line}+{fix.newer.origin.line} pair"
     :tracked(:new(fix)) => "{fix.older.origin.line}+{fix.newer.origin.line} new"
     :tracked(:single(heard, _)) => "{heard.origin.line} single"
+    :thinned(_, _) => panic("thinning comes after the fuser")
     :doubted(fix, why) => "{fix.older.origin.line}+{fix.newer.origin.line} {why.name}"
     :refused(older, newer, why) => "{older.origin.line}+{newer.origin.line} {why.name}"
     :duplicate(heard, earliest) => "{heard.origin.line} heard at {time_text(earliest)}"

@@ -1,4 +1,5 @@
-// fuser [--wait DURATION] [--copy-window DURATION] [--max-speed SPEED] DECODER...
+// fuser [--wait DURATION] [--copy-window DURATION] [--max-speed SPEED] [--every DURATION]
+//       DECODER...
 //
 // Runs each receiver's decoder, and prints one feed of positions.
 import cli
@@ -14,6 +15,7 @@ data Options {
   wait: Wait = 2s,  // how long to hold a message, in case a slower receiver heard an earlier one
   copy_window: Window = 500ms,  // how much later another receiver may hear the same message
   max_speed: Speed?,  // follow each track, and refuse jumps beyond this many metres a second
+  interval: Interval = 0s,  // leave out a position this soon after its transmitter's last line
 }
 
 Options is cli.Cli {
@@ -21,16 +23,23 @@ Options is cli.Cli {
   wait as "--wait DURATION"
   copy_window as "--copy-window DURATION"
   max_speed as "--max-speed SPEED"
+  interval as "--every DURATION"
 }
 
 type Commands = List<Text> where it.size > 0
 type Wait = Duration where it >= 0s, "can't be negative"
 type Window = Duration where 0s <= it <= 10s, "has to be from 0s to 10s"
+type Interval = Duration where 0s <= it <= 30s, "has to be from 0s to 30s"
+
+fn in_seconds(span: Duration) -> Seconds { Seconds.units(span.micros() * 1000) }
 
 fn fuse(options: Options) -> u8 {
-  copy_window = Seconds.units(options.copy_window.micros() * 1000)
   all_succeeded = receivers.run(
-    options.decoders, options.wait, copy_window, options.max_speed,
+    options.decoders,
+    options.wait,
+    in_seconds(options.copy_window),
+    options.max_speed,
+    in_seconds(options.interval),
   ) catch e {
     // A reader that goes away, as `head` does, gets the exit code that shells expect.
     if e.reason is :closed { return 141 }

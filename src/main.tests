@@ -610,6 +610,204 @@ test "a speed is a whole number from 1 to 1000, and anything else is a wrong com
   })
 }
 
+// Runs one decoder that prints these lines.
+fn run_with(options: Str, lines: Str) -> CommandResult {
+  decoder("north", [:stdout(lines)])
+  run_command("{options} north")
+}
+
+test "a position is left out until exactly --every after the last printed line" {
+  on_machine(() => {
+    result = run_with(
+      "--every 5s",
+      """
+        a even 91794 51118 1
+        a odd 72831 49698 2
+        a even 91925 51118 4
+        a odd 73046 49698 6.999999999
+        a even 92056 51118 7
+        a odd 73218 49698 11
+        a even 92318 51118 13
+        a odd 73475 49698 17
+        a even 92537 51118 18
+        a odd 73604 49698 20
+
+        """,
+    )
+    expect result.exit_code == 0 and result.stdout == """
+      2 a 52.204005 3.899990
+      7 a 52.213989 3.899994
+      13 a 52.225983 3.899994
+      18 a 52.236008 3.899994
+
+      """
+    expect result.stderr == """
+      info: decoder finished receiver=1
+      info: position dropped reason="thinned" from="1:3" id="a" received="4" partner="1:2"
+      info: position dropped reason="thinned" from="1:4" id="a" received="6.999999999" partner="1:3"
+      info: position dropped reason="thinned" from="1:6" id="a" received="11" partner="1:5"
+      info: position dropped reason="thinned" from="1:8" id="a" received="17" partner="1:7"
+      info: position dropped reason="thinned" from="1:10" id="a" received="20" partner="1:9"
+
+      """
+  })
+}
+
+test "each transmitter is thinned by itself, and a thinned message's copy is still a duplicate" {
+  on_machine(() => {
+    decoder("north", [
+      :stdout("""
+        a even 91794 51118 1
+        a odd 72831 49698 2
+        a even 92047 51118 6.8
+        a odd 73089 49698 8
+
+        """),
+    ])
+    decoder("south", [
+      :stdout("""
+        b even 45963 76022 2
+        b odd 58347 20972 3
+        b even 46181 76022 7
+        a even 92047 51118 7.1
+        b odd 58583 20972 8.5
+
+        """),
+    ])
+    result = run_command("--every 5s north south")
+    expect result.exit_code == 0 and result.stdout == """
+      2 a 52.204005 3.899990
+      3 b -33.893986 151.200027
+      8 a 52.216016 3.899990
+      8.5 b -33.883000 151.200027
+
+      """
+    expect result.stderr.count("thinned") == 2
+    expect result.stderr.contains(`reason="duplicate" from="2:4"`)
+  })
+}
+
+test "a thinned track's lines keep their words, and a thinned single has no partner" {
+  on_machine(() => {
+    result = run_with(
+      "--every 10s --max-speed 400",
+      """
+        a even 91794 51118 1
+        a odd 72831 49698 2
+        a even 91881 51118 3
+        a odd 72917 49698 4
+        a even 91969 51118 5
+        a odd 73132 49698 9
+        a even 92362 51118 14
+        a even 92624 51118 20
+        a even 92843 51118 25
+        a odd 74034 49698 30
+        a even 93280 51118 35
+
+        """,
+    )
+    expect result.exit_code == 0 and result.stdout == """
+      4 a 52.208009 3.899990 new
+      14 a 52.227997 3.899994 pair
+      25 a 52.250015 3.899994 single
+      35 a 52.270020 3.899994 pair
+
+      """
+    expect result.stderr.contains(`reason="thinned" from="1:8" id="a" received="20"` + "\n")
+    expect result.stderr.count("thinned") == 4 and not result.stderr.contains("message rejected")
+  })
+}
+
+test "a position that's left out still moves its track" {
+  on_machine(() => {
+    result = run_with(
+      "--every 20s --max-speed 400",
+      """
+        a even 91750 51118 1
+        a odd 72745 49698 2
+        a even 91750 51118 3
+        a odd 72745 49698 4
+        a even 91750 51118 22
+        a odd 72745 49698 23
+        a odd 73257 49698 24
+        a odd 72745 49698 25
+
+        """,
+    )
+    expect result.exit_code == 0 and result.stdout == """
+      4 a 52.200002 3.899990 new
+      25 a 52.200002 3.899990 pair
+
+      """
+    expect result.stderr.contains(`reason="jump" from="1:7"`)
+  })
+}
+
+test "--every 0s leaves nothing out, even at the same time" {
+  on_machine(() => {
+    result = run_with(
+      "--every 0s",
+      """
+        a even 91750 51118 1
+        a odd 72745 49698 2
+        a even 91753 51118 2
+        a odd 72749 49698 2.1
+
+        """,
+    )
+    expect result.exit_code == 0 and result.stdout == """
+      2 a 52.200002 3.899990
+      2 a 52.200119 3.899994
+      2.1 a 52.200188 3.899990
+
+      """
+  })
+}
+
+test "a refused pair doesn't start the interval" {
+  on_machine(() => {
+    result = run_with(
+      "--every 30s",
+      """
+        a even 97655 83777 1
+        a odd 93850 80937 2
+        a even 97668 82357 3
+        a odd 93880 80937 10
+        a even 97758 82357 32
+        a odd 93966 80937 33
+
+        """,
+    )
+    expect result.exit_code == 0 and result.stdout == """
+      3 a 10.470886 3.900004
+      33 a 10.476022 3.900002
+
+      """
+    expect result.stderr.contains(`reason="different_zones" from="1:2"`)
+  })
+}
+
+test "the interval goes by receive time, however the lines arrive" {
+  on_machine(() => {
+    decoder("north", [
+      :stdout("a {odd} 1\na {even} 2\n"),
+      :sleep(1m),
+      :stdout("a {even} 2.4\n"),
+      :sleep(1m),
+      :stdout("a {even} 2.5\n"),
+    ])
+    expect run_command("--every 500ms north").stdout == "2 a {place}\n2.5 a {place}\n"
+  })
+}
+
+test "an interval that isn't from 0s to 30s is a wrong command line" {
+  interval = each("30001ms", "30.000001s", "-1us", "1m", "3", "often", "")
+  on_machine(() => {
+    result = run_with("--every={interval}", "a {odd} 1\na {even} 2\n")
+    expect result.exit_code == 2 and result.stdout == "" and result.stderr.contains("--every")
+  })
+}
+
 test "a wrong command line exits with 2" {
   on_machine(() => {
     expect run_command("").exit_code == 2

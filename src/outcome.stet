@@ -42,9 +42,11 @@ pub type Doubt =
   | unconfirmed  // There's no track, and it doesn't start one.
 
 // With --max-speed, a pair that has a position is `tracked` or `doubted`, in place of `decoded`.
+// With --every, a position that's left out is `thinned`, in place of `decoded` or `tracked`.
 pub type Outcome =
   | decoded(Fix)
   | tracked(Step)
+  | thinned(Message, partner: Message?)
   | doubted(Fix, Doubt)
   | refused(older: Message, newer: Message, cpr.Refusal)
   | duplicate(Message, earliest: Time)
@@ -54,6 +56,7 @@ pub spec fn Outcome.names(self, heard: Message) -> Bool {
   match self {
     :decoded(found) | :tracked(:pair(found) | :new(found)) | :doubted(found, _) =>
       found.older == heard or found.newer == heard
+    :thinned(newer, partner) => newer == heard or partner == heard
     :refused(older, newer, _) => older == heard or newer == heard
     :duplicate(dropped, _) => dropped == heard
     :tracked(:single(lone, _)) | :unused(lone, _) => lone == heard
@@ -72,7 +75,7 @@ pub spec fn Outcome.is_pair_of(self, older: Message, newer: Message) -> Bool {
       found.older == older and found.newer == newer
     :refused(first, second, _) =>
       first == older and second == newer and not fix.has_position(older, newer)
-    :tracked(:single(_, _)) | :duplicate(_, _) | :unused(_, _) => false
+    :tracked(:single(_, _)) | :thinned(_, _) | :duplicate(_, _) | :unused(_, _) => false
   }
 }
 

@@ -1,5 +1,5 @@
 // The event loop. It runs every receiver's decoder, and passes what they print through the merge
-// and the fuser.
+// and the fuser, and then through the thinning.
 import children { Children }
 import exec
 import streams { LineReader, LineTooLong }
@@ -11,6 +11,7 @@ import ./message { Flaw, Message, Origin }
 import ./outcome { Outcome, is_settled }
 import ./reach { Speed }
 import ./report
+import ./thinning { Interval, Thinning }
 
 // How long a decoder has to release its radio, between SIGTERM and SIGKILL.
 pub const grace = 2s
@@ -25,6 +26,8 @@ type Feed {
   readers: Map<Size, LineReader>,
   merge: Merge,
   fuser: Fuser,
+  // This is none if nothing is to be left out.
+  thinning: Thinning? = none,
   has_failed_decoder: Bool = false,
 }
 
@@ -59,7 +62,13 @@ spec fn Feed.reads_all(self) -> Bool {
 
 // Runs the shell commands until they've all ended, or the task is canceled. Returns false if any of
 // them failed, and fails if the tracks can't be written.
-pub fn run(commands: [Text], wait: Duration, copy_window: CopyWindow, max_speed: Speed?) -> Bool {
+pub fn run(
+  commands: [Text],
+  wait: Duration,
+  copy_window: CopyWindow,
+  max_speed: Speed?,
+  interval: Interval,
+) -> Bool {
   // No message vanishes, even after a signal.
   claim if succeeds {
     every heard: Message { not was_parsed(heard) or is_reported(heard) }
@@ -73,6 +82,7 @@ pub fn run(commands: [Text], wait: Duration, copy_window: CopyWindow, max_speed:
     readers: Map(),
     merge: Merge.new(commands.size, wait),
     fuser: Fuser.new(copy_window, max_speed: max_speed),
+    thinning: if interval > 0 { Thinning.new(interval) } else { none },
   }
 
   for index, command in commands {
@@ -288,5 +298,6 @@ fn Feed.publish_ready(edit self, now: MonotonicTime) {
     }
   }
 
+  if edit @thinning is some(thinner) { thinner.thin(edit outcomes) }
   report.publish(outcomes)
 }

@@ -33,7 +33,7 @@ fn printed_line(fate: Outcome) -> Text {
   match fate {
     :decoded(found) => track_line(found.newer, found.position, "\n")
     :tracked(step) => step_line(step)
-    :doubted(_, _) | :refused(_, _, _) | :duplicate(_, _) | :unused(_, _) => ""
+    :thinned(_, _) | :doubted(_, _) | :refused(_, _, _) | :duplicate(_, _) | :unused(_, _) => ""
   }
 }
 
@@ -87,6 +87,14 @@ fn log_pair(older: Message, newer: Message, reason: Str) {
   logging.warn("pair rejected", fields)
 }
 
+fn log_thinned(heard: Message, partner: Message?) {
+  claim logging.info.calls.size == 1
+
+  var fields = rejection("thinned", heard)
+  if partner is some(older) { fields.push(("partner", "{label(older.origin)}")) }
+  logging.info("position dropped", fields)
+}
+
 pub fn publish(outcomes: [Outcome]) {
   // Each position is printed once, in order, and every other outcome gets a line in the log.
   claim if succeeds {
@@ -101,6 +109,7 @@ pub fn publish(outcomes: [Outcome]) {
     tracks.add(printed_line(fate))
     match fate {
       :decoded(_) | :tracked(_) => {}
+      :thinned(heard, partner) => log_thinned(heard, partner)
       :doubted(found, why) => log_pair(found.older, found.newer, why.name)
       :refused(older, newer, why) => log_pair(older, newer, why.name)
       :duplicate(heard, earliest) => {
