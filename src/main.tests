@@ -800,6 +800,77 @@ test "the interval goes by receive time, however the lines arrive" {
   })
 }
 
+// Runs a decoder whose lines come after a track has started at 4 seconds, and returns the result
+// without that first line.
+fn run_after_start(options: Str, lines: Str) -> CommandResult {
+  start = "a even 91750 51118 1\na odd 72745 49698 2\na even 91750 51118 3\na odd 72745 49698 4\n"
+  result = run_with(options, start + lines)
+  rest = result.stdout.strip_prefix("4 a 52.200002 3.899990 new\n") else panic("a track starts")
+  CommandResult { ..result, stdout: rest }
+}
+
+test "a track that restarted far away between two lines is printed as new, and never as a pair" {
+  lines = """
+    a even 8738 36482 20
+    a odd 122188 32185 21
+    a even 8738 36482 22
+    a odd 122188 32185 23
+    a even 8782 36482 24
+    a even 8782 36482 44
+    """
+  on_machine(() => {
+    expect run_after_start("--every 20s --max-speed 400", lines).stdout
+      == "24 a 48.402008 11.800021 new\n44 a 48.402008 11.800021 single\n"
+  })
+}
+
+test "over 60 seconds after the last line, a single is left out, and a pair is printed as new" {
+  (time, printed) = each(
+    ("64", "64 a 52.199982 3.899994 single\n"),
+    ("64.000000001", "65 a 52.200002 3.899990 new\n"),
+  )
+
+  on_machine(() => {
+    result = run_after_start(
+      "--every 20s --max-speed 400",
+      "a even 91750 51118 20\na even 91750 51118 {time}\na odd 72745 49698 65\n",
+    )
+    expect result.stdout == printed
+    expect result.stderr.count("thinned") == 2 and not result.stderr.contains("message rejected")
+  })
+}
+
+test "steps that are each within reach don't add up to a pair or a single that isn't" {
+  // Each message is about 400 metres north of the one before.
+  (lines, printed) = each(
+    ("a even 91830 51118 5\na odd 72902 49698 6\n", "6 a 52.207311 3.899990 new\n"),
+    ("a even 91830 51118 5\na even 91910 51118 16\n", ""),
+  )
+
+  on_machine(() => {
+    expect run_after_start("--every 2s --max-speed 1", lines).stdout == printed
+  })
+}
+
+test "a pair keeps its word after a new that was left out, if it follows from the last line" {
+  // The track restarts 700 km away, and then again where it began.
+  lines = """
+    a even 8738 36482 15
+    a odd 122188 32185 15
+    a even 8738 36482 16
+    a odd 122188 32185 16
+    a even 91750 51118 27
+    a odd 72745 49698 27
+    a even 91750 51118 28
+    a odd 72745 49698 28
+    a odd 72745 49698 34
+    """
+  on_machine(() => {
+    result = run_after_start("--every 30s --max-speed 400", lines)
+    expect result.stdout == "34 a 52.200002 3.899990 pair\n" and result.stderr.count("thinned") == 2
+  })
+}
+
 test "an interval that isn't from 0s to 30s is a wrong command line" {
   interval = each("30001ms", "30.000001s", "-1us", "1m", "3", "often", "")
   on_machine(() => {

@@ -82,7 +82,7 @@ pub fn run(
     readers: Map(),
     merge: Merge.new(commands.size, wait),
     fuser: Fuser.new(copy_window, max_speed: max_speed),
-    thinning: if interval > 0 { Thinning.new(interval) } else { none },
+    thinning: if interval > 0 { Thinning.new(interval, max_speed) } else { none },
   }
 
   for index, command in commands {

@@ -9,10 +9,12 @@ fn pair_at(id: Str, time: Time) -> Fix {
 }
 
 test "lines are forgotten, however many transmitters come and go" {
-  var thinning = Thinning.new(30)
+  speed: Speed? = each(none, 400)
+  lifetime = if speed is none { 30 } else { 60 }
+  var thinning = Thinning.new(30, speed)
   for second in 0..500 {
     var outcomes: List<Outcome> = [:decoded(pair_at("a{second}", Seconds(second)))]
     thinning.thin(edit outcomes)
-    expect min(second, 30) < thinning.latest.size <= 41
+    expect min(second, lifetime) < thinning.latest.size <= lifetime + 11
   }
 }

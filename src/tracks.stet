@@ -6,7 +6,7 @@ import ./outcome { Outcome, Step, ends_with_pair, is_settled, last_step }
 import ./reach { Point, Speed, is_within_reach }
 
 // How long a track or a candidate lasts, from its own time.
-const lifetime: Seconds = 60
+pub const lifetime: Seconds = 60
 
 // How often the expired ones are removed. That only frees memory, since they're never used.
 const sweep_interval: Seconds = 10
