@@ -61,6 +61,12 @@ awk 'BEGIN {
 test "$(grep -c ' 52.200002 3.899990 new$' tracks)" = 200000
 test "$(wc -l < tracks)" = 200000
 
+# Thinning remembers each of them too. Without a speed, an id has three positions, and two are left out.
+"$PROGRAM" --max-speed 400 --every 30s 'cat crowd' 2> /dev/null | cmp - tracks
+"$PROGRAM" --every 30s 'cat crowd' > tracks 2> log
+test "$(wc -l < tracks)" = 200000
+test "$(grep -c 'reason="thinned"' log)" = 400000
+
 # wait_for TEST...: waits up to twenty seconds for the test to pass.
 wait_for() {
   for _ in $(seq 200); do

@@ -113,11 +113,24 @@ assert reasons.count("duplicate") == copies
 assert reasons.count("different_zones") == crossings
 print(f"{sum(map(len, heard))} messages gave {len(tracks)} positions")
 
+# --every only leaves lines out, and adds their reasons to the log.
+due, printed_at = set(), {}
+for time, name in keys:
+    if time - printed_at.get(name, 0) >= 10_000:
+        due.add((time, name))
+        printed_at[name] = time
+thinned = fuse("--every", "10s")
+assert thinned.stdout.splitlines() == [line for key, line in zip(keys, run.stdout.splitlines()) if key in due]
+left_out = re.findall(r'reason="thinned" from="\S+" id="(\w+)" received="(\S+)" partner=', thinned.stderr)
+assert [(to_ms(time), name) for name, time in left_out] == [key for key in keys if key not in due]
+assert [reason for reason in re.findall(r'reason="(\w+)"', thinned.stderr) if reason != "thinned"] == reasons
+print(f"with --every, they gave {len(due)}")
 
-def follow():
+
+def follow(*options):
     """Returns the lines that --max-speed gives, and checks their reach."""
     lines, previous = [], {}
-    for line in fuse("--max-speed", "400").stdout.splitlines():
+    for line in fuse("--max-speed", "400", *options).stdout.splitlines():
         time, name, latitude, longitude, word = line.split()
         time, place = to_ms(time), (float(latitude), float(longitude))
         then, before = previous.get(name, (None, None))
@@ -141,6 +154,17 @@ for time, name in sorted(sent):
         printed_at[name] = time
 assert all(f"{number:06X}" in printed_at for number in range(TRANSMITTERS) if number % 4)
 print(f"with --max-speed, they gave {len(lines)}, of which {list(words.values()).count('single')} were singles")
+
+# In a long flight, some that are barely in range go over a minute between lines, once they're thinned.
+expected, printed_at, resumed = [], {}, 0
+for (time, name), place, word in lines:
+    gap = time - printed_at.get(name, 0)
+    if gap >= 30_000 and (gap <= 60_000 or word != "single"):
+        expected.append(((time, name), place, word if gap <= 60_000 else "new"))
+        printed_at[name] = time
+        resumed += gap > 60_000 and word == "pair"
+assert follow("--every", "30s") == expected
+print(f"with both, they gave {len(expected)}, of which {resumed} were pairs printed as new")
 
 # Flip one bit of a field in one line of every 1,000. A damaged copy counts as a message of its own.
 damaged = set()
