@@ -96,6 +96,26 @@ pub spec fn Outcome.printed_pair(self) -> Fix? {
   }
 }
 
+// The message that this prints a line for, if it does.
+pub spec fn Outcome.printed_message(self) -> Message? {
+  match self {
+    :decoded(found) | :tracked(:pair(found) | :new(found)) => found.newer
+    :tracked(:single(heard, _)) => heard
+    else => none
+  }
+}
+
+// Whether the lines among these outcomes are in order of time, and none is before `start`.
+pub spec fn are_in_order(outcomes: [Outcome], start: Time) -> Bool {
+  every j in 0..outcomes.size {
+    if outcomes[j].printed_message() is some(later) {
+      start <= later.time and every i in 0..j {
+        if outcomes[i].printed_message() is some(earlier) { earlier.time <= later.time }
+      }
+    }
+  }
+}
+
 // The line of a track that the new outcomes end with, if they do.
 pub spec fn last_step(before: [Outcome], after: [Outcome]) -> Step? {
   if after.size > before.size and after[after.size - 1] is :tracked(step) { step } else { none }

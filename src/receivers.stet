@@ -8,7 +8,7 @@ import ./duplicates { CopyWindow }
 import ./fuser { Fuser }
 import ./merge { Merge }
 import ./message { Flaw, Message, Origin }
-import ./outcome { Outcome, is_settled }
+import ./outcome { Outcome, are_in_order, is_settled }
 import ./reach { Speed }
 import ./report
 import ./thinning { Interval, Thinning }
@@ -58,6 +58,11 @@ spec fn Feed.reads_all(self) -> Bool {
   every receiver: Size {
     if @merge.is_open(receiver) { @readers.has(receiver) }
   }
+}
+
+// Whether the thinning has seen no line from after the fuser's time.
+spec fn Feed.is_in_step(self) -> Bool {
+  if @thinning is some(thinner) { thinner.now <= @fuser.now }
 }
 
 // Runs the shell commands until they've all ended, or the task is canceled. Returns false if any of
@@ -124,13 +129,13 @@ fn Feed.start(edit self, receiver: Size, command: Str) {
 }
 
 fn Feed.follow(edit self) {
-  proved require @reads_all()
+  proved require @reads_all() and @is_in_step()
   claim if succeeds {
     every heard: Message { not was_parsed(heard) or is_reported(heard) }
   }
 
   while not @decoders.is_empty() and not tasks.is_canceled() {
-    invariant @reads_all()
+    invariant @reads_all() and @is_in_step()
     invariant every heard: Message { not was_parsed(heard) or @holds(heard) or is_reported(heard) }
 
     @run_round()
@@ -156,6 +161,8 @@ fn Feed.follow(edit self) {
 }
 
 fn Feed.run_round(edit self) {
+  proved require @is_in_step()
+  claim @is_in_step()
   claim if succeeds { @accounts_for_all(old self) }
   claim if (old self).reads_all() { @reads_all() }
 
@@ -271,6 +278,8 @@ fn next_line(
 }
 
 fn Feed.publish_ready(edit self, now: MonotonicTime) {
+  proved require @is_in_step()
+  claim @is_in_step()
   claim if succeeds { @accounts_for_all(old self) }
   claim @merge.has_streams_of(old @merge)
   claim if every receiver: Size { not @merge.is_open(receiver) } { @merge.waiting().size == 0 }
@@ -286,10 +295,21 @@ fn Feed.publish_ready(edit self, now: MonotonicTime) {
   claim if succeeds { Fuser.add.calls.size + 1 == Merge.next.calls.size }
   claim report.publish.calls.size == 1
 
+  // With --every, what's reported is just what the thinning passed on.
+  claim if succeeds and old @thinning is some(before) {
+    @thinning is some(after)
+      and any report.publish(reported) returned _ { after.passed == before.passed + reported }
+  }
+
   var outcomes = List<Outcome>()
   while @merge.next(now) is some(heard) {
     invariant every held: Message {
       if (old self).holds(held) { @holds(held) or is_settled(held, outcomes) }
+    }
+
+    invariant old @fuser.now <= @fuser.now and are_in_order(outcomes, old @fuser.now)
+    invariant every fate in outcomes {
+      if fate.printed_message() is some(printed) { printed.time <= @fuser.now }
     }
 
     @fuser.add(heard, edit outcomes)
