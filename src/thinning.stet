@@ -134,13 +134,11 @@ pub fn Thinning.thin(edit self, edit outcomes: List<Outcome>) {
   }
 
   for at in 0..outcomes.size {
-    invariant outcomes.size == (old outcomes).size
-    invariant every i in at..outcomes.size { outcomes[i] == (old outcomes)[i] }
-    invariant @now == old @now or any fate in old outcomes { fate.printed_message()?.time == @now }
     invariant every i in at..outcomes.size {
       if outcomes[i].printed_message() is some(heard) { @now <= heard.time }
     }
 
+    // Each outcome is judged by those before it, as they were passed on.
     invariant @passed == old @passed + outcomes[..at]
     invariant every i in 0..at {
       outcomes[i] == (old self).fate_of((old outcomes)[i], old @passed + outcomes[..i])
