@@ -34,6 +34,7 @@ lines with one id are that transmitter's track. The example prints:
 | `latitude_out_of_range` | The pair gives a latitude beyond a pole |
 | `jump` | With `--max-speed`, the pair's position is out of reach of the track. Or the message has no partner, and is out of reach by itself |
 | `unconfirmed` | With `--max-speed`, there's no track, and the pair's position doesn't start one |
+| `thinned` | With `--every`, the position was left out. The log names its message, and its `partner` if it came from a pair |
 | `late` | Messages with later receive times had already been used |
 | `future_time` | Its time is ahead of this machine's clock by more than the wait |
 | `too_many` | Its receiver already had 10,000 messages in that whole second of receive time. Duplicates count toward that, but bad lines and `late` or `future_time` messages don't |
@@ -62,10 +63,10 @@ with 2 for a wrong command line, or with 3 if the tracks couldn't be written.
 **`--max-speed SPEED`** refuses positions that a transmitter couldn't have reached, and locates messages
 that have no partner. SPEED is in whole metres a second, from 1 to 1000. Use 400 for aircraft.
 
-A transmitter's *track* is then its last printed position, and its *candidate* is one position that a
-pair gave but that wasn't printed. Each lasts 60 seconds of receive time, inclusive. A position is *within
-reach* of an earlier one if they're at most 500 metres apart, plus SPEED times the seconds between them,
-along a great circle on a sphere of radius 6,371 km.
+A transmitter's *track* is then its last position that was printed or `thinned`, and its *candidate* is one
+position that a pair gave but that was refused. Each lasts 60 seconds of receive time, inclusive. A position
+is *within reach* of an earlier one if they're at most 500 metres apart, plus SPEED times the seconds
+between them, along a great circle on a sphere of radius 6,371 km.
 
 A message gives at most one line, whose fifth word is the first of these that applies:
 
@@ -85,6 +86,21 @@ It has limits:
 - Two pairs that are wrong in the same way start a track in the wrong place. That can happen to a
   transmitter that moves over 5 km between the halves of its pairs.
 
+## Thinning the feed
+**`--every DURATION`** leaves out a position that comes less than DURATION after its transmitter's last
+printed line, by receive time. It takes `0s` to `30s`, and is `0s` by default, which leaves nothing out. For a
+map or a logbook, use `10s`. A position that's left out is never printed, and is logged instead:
+
+    info: position dropped reason="thinned" from="1:3" id="a" received="4" partner="1:2"
+
+Messages count, pair and are rejected as they are without the option. With `--max-speed`, a position that's
+left out still moves its track, so jumps are refused just as strictly.
+
+A `pair` or a `single` is still always within reach of the line before it, and at most 60 seconds after it.
+But a track can get further than that from its last line, by restarting, by many small steps or over a gap.
+Its next `pair` that's due is then printed as `new`, and until then its singles are `thinned` too. Every
+other line has its usual fifth word.
+
 ## What's proved
 `stet prove` checks all of these, so the gate does too. Parsing and decoding are proved never to
 crash. The other proofs are about runs that don't.
@@ -97,7 +113,7 @@ crash. The other proofs are about runs that don't.
   within ten seconds of each other, that give the same zone number. The table of zone numbers is only
   tested, against the standard's formula.
 - Such a pair gives a position unless one of its latitudes is beyond a pole. Without `--max-speed`,
-  it's always printed.
+  it's always printed or `thinned`.
 - A decoded latitude is from -90 to 90, and a longitude from -180 to 180. No pair or single message
   can make decoding break that or crash.
 - A pair's position is the very coordinate that the transmitter encoded in the newer half, to the
@@ -106,7 +122,8 @@ crash. The other proofs are about runs that don't.
 
 **Tracks, with `--max-speed`**
 
-The measurement of reach is only tested, against a second formula, and these take it as given.
+The measurement of reach is only tested, against a second formula, and these take it as given. They're
+about the lines before any thinning.
 - Every line that isn't `new` is within reach of that transmitter's previous line, and at most 60
   seconds after it.
 - A `new` line's pair is within reach of another pair of that transmitter, from at most 60 seconds before,
@@ -117,6 +134,18 @@ The measurement of reach is only tested, against a second formula, and these tak
 - A message that counts gives at most one line. It does give one if, by itself, it's within reach of a
   previous line that's at most 60 seconds old. One that doesn't count changes no track or candidate.
 - When a message counts, no track or candidate from more than 70 seconds before it is still kept.
+
+**Thinning, with `--every`**
+
+That the thinning is given the command line's DURATION and SPEED is only tested.
+- Any two lines of a transmitter are at least DURATION apart.
+- Every `pair` and `single` is within reach of that transmitter's previous printed line, and at most 60
+  seconds after it. This too takes the measurement of reach as given.
+- A position is left out exactly when it comes too soon, or is a `single` that would break that rule. It's
+  then reported as `thinned`, with its message and any partner.
+- Nothing else changes, except that a `pair` which would break that rule is printed as `new`. Such a `new` is
+  within reach of its track, which started from two pairs, but needn't have a second pair of its own.
+- No line from more than 70 seconds before the latest position is still kept.
 
 **Counting once, at the earliest time**
 - The merge lets the earliest message that it holds go first, and only once every running decoder has
@@ -153,7 +182,8 @@ The measurement of reach is only tested, against a second formula, and these tak
 - Which reason an unpaired message or a refused pair gets. Duplicates, partners and the reasons for
   unpaired messages are compared with a slow model on generated traffic, with times down to a nanosecond.
 - Which pair is the candidate, that one which agrees with it does start a track, and which are logged as
-  `jump` or `unconfirmed`. Every outcome with `--max-speed` is compared with a slow model of tracks.
+  `jump` or `unconfirmed`. Every outcome with `--max-speed` is compared with a slow model of tracks,
+  and every outcome with `--every` with one of thinning.
 - Reading the decoders and cutting their output into lines, the merge's waits, signals, exit codes and
   the text that's printed. These run on a simulated machine, where three decoders also print with
   generated delays for a transmitter that moves or stands still, and with real processes in test/run.sh.
@@ -164,8 +194,9 @@ The measurement of reach is only tested, against a second formula, and these tak
 - That memory stops growing in a flood. It takes the limits above, and that a half is forgotten after ten
   seconds, which isn't proved. Measured by hand, it levels off at 20 MB for a decoder that's stuck on
   one line, and at about 70 MB for one that fills every second with different 64-byte ids. With
-  `--max-speed`, that's about 110 MB if each id leaves a candidate.
+  `--max-speed`, that's about 110 MB if each id leaves a candidate. With `--every 30s` alone, it's about
+  80 MB if each id gives a line.
 - The whole program, on 500 moving transmitters and three receivers, in test/traffic.py. An hour of
   that traffic is five million messages, which took about 10 seconds and 13 MB, with or without
-  `--max-speed`. The script also flips a bit in one line of 1,000. Over that hour, the worst position
-  with `--max-speed 400` was 1.3 km off.
+  `--max-speed`. `--every 10s` takes about 40% longer, since it logs most of the positions. The script also
+  flips a bit in one line of 1,000. Over that hour, the worst position with `--max-speed 400` was 1.3 km off.

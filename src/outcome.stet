@@ -13,7 +13,7 @@ pub type Reason =
   | no_partner   // The other half didn't come within ten seconds, or before the end.
   | jump         // It had no partner, and was out of reach of its track.
 
-// A line of a track, with --max-speed.
+// A line of a track, with --max-speed. With --every, thinning may then turn a `pair` into a `new`.
 pub type Step =
   | pair(Fix)                  // It's within reach of the track.
   | new(Fix)                   // It's within reach of the candidate, and starts a track.

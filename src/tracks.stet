@@ -26,7 +26,7 @@ fn has_expired(point: Point, now: Time) -> Bool { now - point.time > lifetime }
 
 pub type Tracks {
   pub readonly max_speed: Speed,
-  // Each transmitter's last printed position.
+  // Each transmitter's last position. Here that counts as a line, even if --every leaves it out.
   latest: Map<Id, Point> = Map(),
   candidates: Map<Id, Candidate> = Map(),
   swept_at: Time = 0,
