@@ -98,8 +98,8 @@ left out still moves its track, so jumps are refused just as strictly.
 
 A `pair` or a `single` is still always within reach of the line before it, and at most 60 seconds after it.
 But a track can get further than that from its last line, by restarting, by many small steps or over a gap.
-Its next `pair` that's due is then printed as `new`, and until then its singles are `thinned` too. Every
-other line has its usual fifth word.
+A `pair` that's due is then printed as `new`, and a `single` is `thinned` too, so the transmitter may have no
+line until its next pair. Every other line has its usual fifth word.
 
 ## What's proved
 `stet prove` checks all of these, so the gate does too. Parsing and decoding are proved never to
