@@ -105,6 +105,12 @@ line until its next pair. Every other line has its usual fifth word.
 `stet prove` checks all of these, so the gate does too. Parsing and decoding are proved never to
 crash. The other proofs are about runs that don't.
 
+Most rules are proved of one step of the program, such as pairing or thinning. Three things that they
+all rely on are only tested:
+- That the steps get the options from the command line, and remember what they've seen for the whole run.
+- That each position is passed on to be printed just once, and unchanged except by thinning.
+- That a line of output or of the log shows the right time, id, coordinates and words.
+
 **Fields and positions**
 - An accepted field is the whole number that the line had, and fits in 17 bits. An accepted id has at
   most 64 bytes. No line can crash the parser. That good lines are accepted, with the right id, flag and
@@ -112,8 +118,8 @@ crash. The other proofs are about runs that don't.
 - Every position but a `single` comes from an even and an odd message of one transmitter, received
   within ten seconds of each other, that give the same zone number. The table of zone numbers is only
   tested, against the standard's formula.
-- Such a pair gives a position unless one of its latitudes is beyond a pole. Without `--max-speed`,
-  it's always printed or `thinned`.
+- When two messages pair and give the same zone number, they give a position, unless one of their
+  latitudes is beyond a pole. Without `--max-speed`, it's never refused.
 - A decoded latitude is from -90 to 90, and a longitude from -180 to 180. No pair or single message
   can make decoding break that or crash.
 - A pair's position is the very coordinate that the transmitter encoded in the newer half, to the
@@ -122,8 +128,8 @@ crash. The other proofs are about runs that don't.
 
 **Tracks, with `--max-speed`**
 
-The measurement of reach is only tested, against a second formula, and these take it as given. They're
-about the lines before any thinning.
+These describe the lines without `--every`, which may then leave some out or print a `pair` as `new`.
+Here and for thinning, the measurement of reach is only tested, against a second formula.
 - Every line that isn't `new` is within reach of that transmitter's previous line, and at most 60
   seconds after it.
 - A `new` line's pair is within reach of another pair of that transmitter, from at most 60 seconds before,
@@ -136,25 +142,25 @@ about the lines before any thinning.
 - When a message counts, no track or candidate from more than 70 seconds before it is still kept.
 
 **Thinning, with `--every`**
-
-That the thinning is given the command line's DURATION and SPEED is only tested.
 - Any two lines of a transmitter are at least DURATION apart.
 - Every `pair` and `single` is within reach of that transmitter's previous printed line, and at most 60
-  seconds after it. This too takes the measurement of reach as given.
-- A position is left out exactly when it comes too soon, or is a `single` that would break that rule. It's
-  then reported as `thinned`, with its message and any partner.
-- Nothing else changes, except that a `pair` which would break that rule is printed as `new`. Such a `new` is
-  within reach of its track, which started from two pairs, but needn't have a second pair of its own.
+  seconds after it.
+- A position is left out exactly when it comes too soon, or is a `single` that's out of reach of that line
+  or over 60 seconds after it. It's then reported as `thinned`, with its message and any partner.
+- Nothing else changes, except that a `pair` which is that far from the previous line, or that long after
+  it, is printed as `new`. It's still within reach of its track, but needn't have a second pair of its own.
 - No line from more than 70 seconds before the latest position is still kept.
 
 **Counting once, at the earliest time**
-- The merge lets the earliest message that it holds go first, and only once every running decoder has
-  printed a later time or has 50,000 messages held, or a wait has run out. How long that wait lasts,
-  and the number 50,000, are only tested.
-- The merge asks for a decoder to be read exactly while it has fewer than that held, whatever times it
-  or the others print.
-- However long the program is held up, it polls the decoders again before it takes a wait to have run out.
-- Each message that leaves the merge is put through the steps below once, in that order.
+
+The *merge* is the step that holds the decoders' messages, to put them in order of receive time.
+- It lets the earliest message go first. It only does so once a wait has run out, or once every running
+  decoder has either printed a later time or has 50,000 messages held. How long that wait lasts, and the
+  number 50,000, are only tested.
+- It asks for a decoder to be read exactly while fewer than 50,000 of its messages are held, whatever
+  times it or the others print.
+- However long the program is held up, it checks the decoders for output again before it ends a wait.
+- Each message that leaves the merge is judged once, in the order it left, by the rules below.
 - A message from before one that's been used is rejected as `late`, and changes nothing. So "earliest"
   means the earliest copy that came in time.
 - One that's in time is rejected as `too_many` exactly when its receiver has had 10,000 let through in
@@ -163,19 +169,18 @@ That the thinning is given the command line's DURATION and SPEED is only tested.
 - Any other message that leaves the merge is dropped as a `duplicate` exactly when the same content
   counted within the copy window before it, and its receiver hasn't reported that transmission yet. The
   time that's given as `earliest` is that of the copy that counted. Only a copy that counted is ever
-  half of a position. That the window is half a second, or what `--copy-window` says, is only tested.
+  half of a position.
 - A message that counts pairs with the latest one of the other flag, if that's within ten seconds,
   and is the newer half of at most one position.
 
 **No message vanishes**
-- By the end of a run, even after a signal, every message that was parsed has been handed to the report
-  as half of a position, as a `single` or with a reason. That holds unless the tracks couldn't be
-  written, or the program is killed first, as it is four seconds after a signal. A log that can't be
+- A line is parsed or logged, unless it's blank. Cutting a decoder's output into lines is only tested.
+- By the end of a run, even after a signal, every message that was parsed has been passed on to be printed,
+  as half of a position or as a `single`, or to be logged with a reason. That holds unless the tracks couldn't
+  be written, or the program is killed first, as it is four seconds after a signal. A log that can't be
   written isn't noticed.
-- The report prints each position once, in the order it's given them, and logs one line for each
-  reason. Nothing else writes to standard output while the decoders run.
-- The proof starts at a whole line, which is parsed or logged unless it's blank, and ends before the
-  wording of what's printed.
+- Each position that's passed on is printed once, in order, and each reason gets one line in the log.
+  Nothing else writes to standard output while the decoders run.
 
 ## What's only tested
 - Which messages are rejected as `future_time`, and so never reach the merge.
@@ -190,6 +195,7 @@ That the thinning is given the command line's DURATION and SPEED is only tested.
 - That a receiver which is quiet, prints nonsense or late messages, repeats itself in a loop, floods or
   dies doesn't stop the others. The exception is a runaway decoder that looks like a recording
   catching up.
+- That a receiver which is catching up is waited for. REVIEWS.md has two cases in which it isn't.
 - That a decoder is left unread when the merge asks, and that a line of over 1 MiB is skipped.
 - That memory stops growing in a flood. It takes the limits above, and that a half is forgotten after ten
   seconds, which isn't proved. Measured by hand, it levels off at 20 MB for a decoder that's stuck on
