@@ -60,3 +60,54 @@ Each of these was seen. They follow from README.md or NOTES.md, but could hurt a
 
 The owner has already settled these, which behave as described: a corrupted field moves a position without
 `--max-speed`, and a log that can't be written still exits with 0.
+
+## 2027-01-07, second review, of 2a1dde6
+The code is the same as in the review above, and its two bugs are still open. Tried on the built program:
+- Every Unicode character in an id, and 49,000 pairs from a separate encoder, at each latitude step around
+  every zone boundary, the equator and the poles.
+- Decoders that exit, fail or leave processes behind while they're unread or the output is stalled, that are
+  stopped and continued, or that use the terminal. A closed, full or non-blocking log.
+- Five ways for the program to end, each with five kinds of decoder that ignore SIGTERM, as under `timeout`,
+  `setsid` or a pipeline. They got SIGTERM, and SIGKILL two seconds later.
+- For speed: sparse traffic after a crowd of 600,000 ids, a line written a byte at a time, and 50 million blank lines.
+- Backlogs with bad lines among the good ones, and uneven floods. Only these showed bugs.
+
+### Bugs
+**3. Bad lines in a backlog cost the good lines after them, even though those are waiting to be read.**
+
+    awk 'BEGIN { for (n = 0; n < 200000; n++) {
+      printf "a %s %d.5\n", n % 2 ? "odd 74158 50194" : "even 93000 51372", 1700000000 + n
+      if (n == 100000) for (i = 0; i < 8000; i++) print "no signal, retrying" } }' > backlog
+    tmp/main 'cat backlog' 'echo b even 93000 51372 1700900000' 2> log | (sleep 3; wc -l)
+
+- Right: 199,999 positions, 8,000 `not_five_words` and no `late`, as with `--wait 1h`. Every message is in order,
+  and README.md says "A receiver that's catching up is waited for however long it takes".
+- Seen, in three runs of three: 100,000 positions. All 99,999 messages after the bad lines are `late`, and it
+  exits with 0. Without the bad lines, none is lost.
+- One bad line can do it: 140,000 zero bytes in place of the 8,000 lines, as a power cut may leave in a recording.
+- So can scattered wrong times. With `x even 1 1 0` after every 100th line instead, 81,899 of `a`'s messages were
+  `late`. README.md only warns that the line that's out of order may be.
+- The `sleep` only makes the backlog outlast the wait. A backlog of four million lines needed none.
+- Unlike bugs 1 and 2, the decoder keeps ahead of the fuser, and each good line has a later time than the last.
+  NOTES.md's "only while its times keep rising and aren't late" may cover the wrong times, but bad lines have none.
+
+**4. A decoder that floods far beyond its allowance holds the whole feed, if its flood has a lull now and then.**
+
+    timeout 30 tmp/main 2> /dev/null \
+      'awk "BEGIN { for (s = 0; ; s++) for (n = 0; n < (s % 10 ? 20000 : 10000); n++)
+                      printf \"x odd 0 0 %d.%05d\n\", s, n }"' \
+      'echo a even 93000 51372 1700000001; echo a odd 74158 50194 1700000002'
+
+- Right: `a`'s position after about two seconds, as when every second has 20,000. By NOTES.md's rule 8, the other
+  receivers' positions keep coming in a flood. Its only exception is for times "that stay within its allowance", or in
+  README.md, "no more than 10,000 to the second". This decoder has twice that in nine seconds of ten.
+- Seen, in four runs of six: no position until the signal at 30 s, by when there were over nine million `too_many`.
+  In the others, it came after 4 and 7.5 s. A flood of 20,000 in every other second held the feed too.
+- NOTES.md's line on a receiver that has sent `too_many` "in every second" promises less than rule 8 does.
+
+### For the owner to decide
+Each of these was seen, and follows from NOTES.md, but README.md doesn't warn of it.
+- **A backlog that's just over the allowance loses far more than its excess.** Of 5,050,000 messages at 10,100 a
+  second, beside a second receiver, two million were `late`. With `--wait 1h`, just the 50,000 `too_many` were lost.
+- **A recording that's piped in is ignored without a warning.** `cat recording | tmp/main cat` prints no position,
+  logs `decoder finished` and exits with 0, since decoders get no input.
